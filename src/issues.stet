@@ -5,9 +5,13 @@ import server/verbs { Verbs }
 import ./access { Writer }
 import ./state { ByteCount, database, Issue, Title }
 
-pub fn add_routes(edit router: http.Router<Text>) { router.write("POST /issues", create) }
-
-data IssueForm is Json { title: Title, limit_bytes: ByteCount, reserved_bytes: ByteCount }
+pub fn add_routes(edit router: http.Router<Text>) {
+  router.write("POST /issues", create)
+  router.read("GET /issues", list)
+  router.read("GET /issues/:id", show)
+  router.write("PATCH /issues/:id", update)
+  router.write("DELETE /issues/:id", delete)
+}
 
 data IssueView is Json { id: Text, title: Text, limit_bytes: Int, reserved_bytes: Int }
 
@@ -20,16 +24,52 @@ fn view(id: Str, issue: Issue) -> IssueView {
   }
 }
 
+data IssueForm is Json { title: Title, limit_bytes: ByteCount, reserved_bytes: ByteCount }
+
+fn IssueForm.draft(self) -> Issue {
+  Issue { title: @title, limit_bytes: @limit_bytes, reserved_bytes: @reserved_bytes }
+}
+
 fn create(writer: Writer, request: Request, form: IssueForm) -> Response {
   database.write(request, writer.caller, (state, tx) => {
     id = tx.new_id()
-    issue = Issue {
-      title: form.title,
-      limit_bytes: form.limit_bytes,
-      reserved_bytes: form.reserved_bytes,
-    }
+    state.issues.insert(id, form.draft())
+    Created(view(id, form.draft())).respond()
+  })
+}
 
-    state.issues.insert(id, issue)
-    Created(view(id, issue)).respond()
+type PageSize = Int where 1 <= it <= 200
+data Wanted is http.Query { from: Text = "", limit: PageSize = 50 }
+
+data IssuePage { issues: List<IssueView>, next: Text? }
+IssuePage is Json { writes_null = true }
+
+// The newest come first.
+fn list(_: Writer, request: Request, wanted: Wanted) -> IssuePage {
+  database.read(request, state => {
+    page =
+      state.issues.all().reversed().page(wanted.from, wanted.limit, (id, issue) => view(id, issue))
+    IssuePage { issues: page.items, next: page.next }
+  })
+}
+
+fn show(_: Writer, request: Request, id: Str) -> IssueView {
+  database.read(request, state => view(id, state.issue(id)))
+}
+
+fn update(writer: Writer, request: Request, id: Str, patch: http.Patch<IssueForm>) -> Response {
+  database.write(request, writer.caller, (state, _) => {
+    Issue { title, limit_bytes, reserved_bytes } = state.issue(id)
+    issue = patch.applied_to(IssueForm { title, limit_bytes, reserved_bytes }).draft()
+    state.issues.put(id, issue)
+    http.json_of(200, view(id, issue))
+  })
+}
+
+fn delete(writer: Writer, request: Request, id: Str) -> Response {
+  database.write(request, writer.caller, (state, _) => {
+    _ = state.issue(id)
+    state.issues.remove(id)
+    http.empty(204)
   })
 }

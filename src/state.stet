@@ -1,4 +1,5 @@
 // The stored data, and the rules that every change to it has to pass.
+import error
 import server/saved_state { Tx }
 import server/store
 
@@ -12,6 +13,8 @@ pub type State { pub issues: store.Table<Text, Issue> = store.Table() }
 pub State is store.Tables
 
 pub const database = saved_state.Database<State>.new()
+
+pub fn State.issue(self, id: Str) -> Issue { error.found(@issues.get(id)) }
 
 pub State is saved_state.Stored {
   fn rules(_before: State, after: State, edit _tx: Tx) {

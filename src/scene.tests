@@ -1,0 +1,23 @@
+// Helpers for the tests that run the real server, on a simulated network, disk and clock.
+import json
+import server/scenarios { TestClient, as_user }
+import ./main
+
+const writer_token = "the-writers-long-secret-token"
+
+pub fn with_server(scene: fn()) {
+  scenarios.run(main.main, settings: ["WRITER_TOKENS=wendy:{writer_token}"], scene)
+}
+
+pub fn bearer(name: Str, token: Str) -> TestClient {
+  as_user(name).with_header("authorization", "Bearer {token}")
+}
+
+pub fn writer() -> TestClient { bearer("wendy", writer_token) }
+
+// Returns the path of a new draft.
+pub fn new_issue(limit_bytes: Int = 5000, title: Str = "Week 1") -> Text {
+  form =
+    json.object().put("title", title).put("limit_bytes", limit_bytes).put("reserved_bytes", 100)
+  "/issues/{writer().post("/issues", form.finish()).text_at("id")}"
+}
