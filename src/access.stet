@@ -1,22 +1,30 @@
 // Who a caller is, and what they may do. A handler's first parameter is one of the callers here.
+import codec
 import error
 import server/auth
 import server/config
 import server/http { SignedIn }
 import server/verbs { NoDatabase }
+import ./state { database, Role }
 
-const writer_rank = 3
-
+// Writers' tokens are a setting. Everyone else has a key that a writer made.
 pub fn sign_in(writers: config.Tokens, request: http.SignInRequest) -> auth.SignIn<Text> {
-  auth.by_proof(auth.verify_token(request.bearer(), writers), writer_rank)
+  if auth.verify_token(request.bearer(), writers) is some(proof) {
+    return auth.by_proof(proof, Role.writer.rank)
+  }
+
+  auth.by_hash(request.bearer(), hash => {
+    (id, key) = database.state().keys.find(it => it.hash, codec.hex(hash)) else return :unknown
+    :found(id, key.role.rank)
+  })
 }
 
 pub check Writer { pub readonly caller: SignedIn<Text> }
 
 pub Writer is verbs.Caller<Text> {
-  checks = ["writer"]
+  checks = ["not a contributor", "not a sender"]
   fn admit(take by: SignedIn<Text>, _given: (), edit _tx: NoDatabase) -> Writer {
-    if by.role != writer_rank { fail error.forbidden("only a writer may do that") }
+    if by.role != Role.writer.rank { fail error.forbidden("only a writer may do that") }
     Writer { caller: by }
   }
 }

@@ -10,8 +10,10 @@ import server/saved_state
 import ./access
 import ./issues
 import ./state { database }
+import ./team
 
 fn add_routes(edit router: http.Router<Text>) {
+  team.add_routes(edit router)
   issues.add_routes(edit router)
   router.health("/healthz", () => true)
 }

@@ -21,3 +21,9 @@ pub fn new_issue(limit_bytes: Int = 5000, title: Str = "Week 1") -> Text {
     json.object().put("title", title).put("limit_bytes", limit_bytes).put("reserved_bytes", 100)
   "/issues/{writer().post("/issues", form.finish()).text_at("id")}"
 }
+
+// Returns a client who has a new key, and that key's path.
+pub fn with_new_key(name: Str, role: Str) -> (TestClient, Text) {
+  key = writer().post("/keys", json.object().put("name", name).put("role", role).finish())
+  (bearer(name, key.text_at("token")), "/keys/{key.text_at("id")}")
+}

@@ -9,7 +9,26 @@ pub type ByteCount = Int where 0 <= it <= 1 << 40
 // `reserved_bytes` is the part of the limit that's kept for the mail's headers and its own text.
 pub data Issue { title: Title, limit_bytes: ByteCount, reserved_bytes: ByteCount }
 
-pub type State { pub issues: store.Table<Text, Issue> = store.Table() }
+// The server library knows a caller's role only as a number, which is its rank.
+pub table Role | rank: Int {
+  contributor  | 1
+  sender       | 2
+  writer       | 3
+}
+
+// The token itself isn't stored.
+pub data Key { name: Title, role: Role, hash: Text }
+pub data KeyIndexes { hash: store.Index<Text> }
+
+pub KeyIndexes is store.Indexes<Text, Key> {
+  fn add_keys(edit self, _id: Text, key: Key) { @hash.add_unique(key.hash) }
+}
+
+pub type State {
+  pub issues: store.Table<Text, Issue> = store.Table(),
+  pub keys: store.Table<Text, Key, store.InMemory, KeyIndexes> = store.Table(),
+}
+
 pub State is store.Tables
 
 pub const database = saved_state.Database<State>.new()
@@ -17,7 +36,14 @@ pub const database = saved_state.Database<State>.new()
 pub fn State.issue(self, id: Str) -> Issue { error.found(@issues.get(id)) }
 
 pub State is saved_state.Stored {
+  // A key may be revoked while its request, such as a long upload, is still running.
+  fn check_caller(self, user: saved_state.AppUser, _now: Moment) {
+    if user.key_hash is not none and not @keys.has(user.id) {
+      fail error.new(401, code: "key_revoked")
+    }
+  }
+
   fn rules(_before: State, after: State, edit _tx: Tx) {
-    State { issues: _ } = after  // A new table won't compile until it's listed here.
+    State { issues: _, keys: _ } = after  // A new table won't compile until it's listed here.
   }
 }

@@ -1,0 +1,22 @@
+import server/scenarios
+import ./scene { with_new_key, with_server, writer }
+
+with scenarios
+
+test "a key signs its holder in until it's revoked, and can't make other keys" {
+  with_server(() => {
+    (holder, key) = with_new_key("carl", each("contributor", "sender"))
+    expect holder.post("/keys", `{"name":"mine","role":"sender"}`).status() == 403
+    listed = writer().get("/keys")
+    expect listed.text_at("keys.0.name") == "carl" and not listed.body.contains("token")
+    expect writer().delete(key).status() == 204
+    expect holder.get("/keys").status() == 401
+    expect writer().delete(key).status() == 404
+  })
+}
+
+test "there are no keys for writers" {
+  with_server(() => {
+    expect writer().post("/keys", `{"name":"me","role":"writer"}`).status() == 400
+  })
+}
