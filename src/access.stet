@@ -28,3 +28,17 @@ pub Writer is verbs.Caller<Text> {
     Writer { caller: by }
   }
 }
+
+// A writer may do whatever a contributor may.
+pub check Contributor { pub readonly caller: SignedIn<Text> }
+
+pub Contributor is verbs.Caller<Text> {
+  checks = ["not a sender"]
+  fn admit(take by: SignedIn<Text>, _given: (), edit _tx: NoDatabase) -> Contributor {
+    if by.role != Role.contributor.rank and by.role != Role.writer.rank {
+      fail error.forbidden("only a contributor or a writer may do that")
+    }
+
+    Contributor { caller: by }
+  }
+}

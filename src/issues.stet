@@ -2,7 +2,7 @@
 import json { Json }
 import server/http { Created, Reply, Request, Response }
 import server/verbs { Verbs }
-import ./access { Writer }
+import ./access { Contributor, Writer }
 import ./state { ByteCount, database, Issue, Title }
 
 pub fn add_routes(edit router: http.Router<Text>) {
@@ -45,7 +45,7 @@ data IssuePage { issues: List<IssueView>, next: Text? }
 IssuePage is Json { writes_null = true }
 
 // The newest come first.
-fn list(_: Writer, request: Request, wanted: Wanted) -> IssuePage {
+fn list(_: Contributor, request: Request, wanted: Wanted) -> IssuePage {
   database.read(request, state => {
     page =
       state.issues.all().reversed().page(wanted.from, wanted.limit, (id, issue) => view(id, issue))
@@ -53,7 +53,7 @@ fn list(_: Writer, request: Request, wanted: Wanted) -> IssuePage {
   })
 }
 
-fn show(_: Writer, request: Request, id: Str) -> IssueView {
+fn show(_: Contributor, request: Request, id: Str) -> IssueView {
   database.read(request, state => view(id, state.issue(id)))
 }
 
@@ -70,6 +70,7 @@ fn delete(writer: Writer, request: Request, id: Str) -> Response {
   database.write(request, writer.caller, (state, _) => {
     _ = state.issue(id)
     state.issues.remove(id)
+    _ = state.assets.remove_range(:under(id))
     http.empty(204)
   })
 }

@@ -4,10 +4,12 @@
 import cores
 import settings
 import system
+import server/attachments
 import server/config
 import server/http
 import server/saved_state
 import ./access
+import ./assets
 import ./issues
 import ./state { database }
 import ./team
@@ -15,6 +17,7 @@ import ./team
 fn add_routes(edit router: http.Router<Text>) {
   team.add_routes(edit router)
   issues.add_routes(edit router)
+  assets.add_routes(edit router)
   router.health("/healthz", () => true)
 }
 
@@ -24,10 +27,11 @@ pub fn main() {
   port = settings.port("PORT") else 8080
   writers = config.tokens_from_env("WRITER_TOKENS")
   http_config = http.Config { max_body: 65_536, logged_params: ["id"] }
+  files = attachments.Options { max_bytes_per_owner: 8 << 30 }  // A file's owner is its issue.
 
   // Check the settings first, since opening the data may upgrade it, and that can't be undone.
   http_config.validate(host)
-  with saved_state.Store = database.open() {
+  with saved_state.Store = database.open(saved_state.Options { files }) {
     cores.each(config.core_count(port), _ => {
       http.serve(
         host,

@@ -1,6 +1,6 @@
 // Helpers for the tests that run the real server, on a simulated network, disk and clock.
 import json
-import server/scenarios { TestClient, as_user }
+import server/scenarios { Reply, TestClient, as_user }
 import ./main
 
 const writer_token = "the-writers-long-secret-token"
@@ -26,4 +26,16 @@ pub fn new_issue(limit_bytes: Int = 5000, title: Str = "Week 1") -> Text {
 pub fn with_new_key(name: Str, role: Str) -> (TestClient, Text) {
   key = writer().post("/keys", json.object().put("name", name).put("role", role).finish())
   (bearer(name, key.text_at("token")), "/keys/{key.text_at("id")}")
+}
+
+pub fn contributor(name: Str = "carl") -> TestClient { with_new_key(name, "contributor").0 }
+
+pub fn post_file(by: TestClient, issue: Str, asset: Str, contents: [u8]) -> Reply {
+  by.with_header("content-type", "image/png")
+    .call_with_bytes("POST", "{issue}/assets/{asset}/versions?file_name={asset}.png", contents)
+}
+
+// Uploads a file, and returns the new version's path.
+pub fn new_version(by: TestClient, issue: Str, asset: Str, contents: [u8]) -> Text {
+  "{issue}/assets/{asset}/versions/{post_file(by, issue, asset, contents).text_at("id")}"
 }

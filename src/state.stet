@@ -1,13 +1,27 @@
 // The stored data, and the rules that every change to it has to pass.
 import error
+import server/attachments
 import server/saved_state { Tx }
 import server/store
+import ./names { MediaType, Name }
+
+pub const max_assets = 100
+pub const max_versions = 16
 
 pub type Title = Text where 1 <= it.char_count() <= 200
 pub type ByteCount = Int where 0 <= it <= 1 << 40
 
 // `reserved_bytes` is the part of the limit that's kept for the mail's headers and its own text.
 pub data Issue { title: Title, limit_bytes: ByteCount, reserved_bytes: ByteCount }
+
+// One size of an asset.
+pub data Version { id: Text, file_name: Name, media_type: MediaType, file: attachments.File }
+
+pub data Asset { versions: List<Version> = [] }
+
+pub fn Asset.version(self, id: Str) -> Version {
+  error.found(@versions.first_where(version => version.id == id))
+}
 
 // The server library knows a caller's role only as a number, which is its rank.
 pub table Role | rank: Int {
@@ -26,6 +40,7 @@ pub KeyIndexes is store.Indexes<Text, Key> {
 
 pub type State {
   pub issues: store.Table<Text, Issue> = store.Table(),
+  pub assets: store.Table<(Text, Text), Asset> = store.Table(),  // by issue and name
   pub keys: store.Table<Text, Key, store.InMemory, KeyIndexes> = store.Table(),
 }
 
@@ -35,7 +50,13 @@ pub const database = saved_state.Database<State>.new()
 
 pub fn State.issue(self, id: Str) -> Issue { error.found(@issues.get(id)) }
 
+pub fn State.asset(self, issue_id: Str, name: Str) -> Asset {
+  error.found(@assets.get((issue_id, name)))
+}
+
 pub State is saved_state.Stored {
+  keeps_files = true
+
   // A key may be revoked while its request, such as a long upload, is still running.
   fn check_caller(self, user: saved_state.AppUser, _now: Moment) {
     if user.key_hash is not none and not @keys.has(user.id) {
@@ -44,6 +65,7 @@ pub State is saved_state.Stored {
   }
 
   fn rules(_before: State, after: State, edit _tx: Tx) {
-    State { issues: _, keys: _ } = after  // A new table won't compile until it's listed here.
+    // A new table won't compile until it's listed here.
+    State { issues: _, assets: _, keys: _ } = after
   }
 }

@@ -1,0 +1,51 @@
+import server/scenarios { count_files_containing, power_loss, start, wait }
+import ./scene { contributor, new_issue, new_version, post_file, with_server, writer }
+
+with scenarios
+
+test "each version of an asset comes back as it was uploaded, even after a power loss" {
+  with_server(() => {
+    (carl, issue) = (contributor(), new_issue())
+    small = new_version(carl, issue, "map", [0, 255, 13, 10])
+    _ = new_version(carl, issue, "map", "a larger map")
+    power_loss()
+    start([])
+    listed = carl.get("{issue}/assets")
+    expect listed.int_at("assets.size") == 1 and listed.int_at("assets.0.versions.1.bytes") == 12
+    expect listed.text_at("assets.0.versions.0.media_type") == "image/png"
+    expect carl.get(small).bytes() == [0, 255, 13, 10]
+  })
+}
+
+test "an upload needs an issue, safe names, a file's type and some bytes" {
+  with_server(() => {
+    (carl, issue) = (contributor(), new_issue())
+    expect post_file(carl, "/issues/nothing", "map", "x").status() == 404
+    expect post_file(carl, issue, "map", "").status() == 400
+    expect carl.post("{issue}/assets/a%0Ab/versions?file_name=a", "x", :text).status() == 400
+    expect carl.post("{issue}/assets/a/versions?file_name=a%22b", "x", :text).status() == 400
+    expect carl.post("{issue}/assets/a/versions?file_name=a", "x", :form).status() == 415
+    expect carl.get("{issue}/assets").int_at("assets.size") == 0
+  })
+}
+
+test "an issue has at most 100 assets, of 16 versions each" {
+  with_server(() => {
+    (carl, issue) = (contributor(), new_issue())
+    for i in 0..100 { expect post_file(carl, issue, "a{i}", "x").status() == 201 }
+    expect post_file(carl, issue, "another", "x").text_at("error") == "too_many"
+    for _ in 1..16 { expect post_file(carl, issue, "a0", "x").status() == 201 }
+    expect post_file(carl, issue, "a0", "x").text_at("error") == "too_many"
+  })
+}
+
+test "deleting a draft frees its files" {
+  with_server(() => {
+    issue = new_issue()
+    version = new_version(writer(), issue, "map", "the old map")
+    expect count_files_containing("the old map") == 1
+    expect writer().delete(issue).status() == 204
+    wait(1h)
+    expect writer().get(version).status() == 404 and count_files_containing("the old map") == 0
+  })
+}
