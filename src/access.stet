@@ -4,8 +4,9 @@ import error
 import server/auth
 import server/config
 import server/http { SignedIn }
+import server/saved_state { Tx }
 import server/verbs { NoDatabase }
-import ./state { database, Role }
+import ./state { database, Role, Version }
 
 // Writers' tokens are a setting. Everyone else has a key that a writer made.
 pub fn sign_in(writers: config.Tokens, request: http.SignInRequest) -> auth.SignIn<Text> {
@@ -41,4 +42,9 @@ pub Contributor is verbs.Caller<Text> {
 
     Contributor { caller: by }
   }
+}
+
+// A contributor may take back their own upload, until a writer has scored it.
+pub fn may_delete(tx: Tx, version: Version) -> Bool {
+  tx.role == Role.writer.rank or (version.uploader_id == tx.user_id and version.score is none)
 }

@@ -2,11 +2,11 @@
 import error
 import json { Json }
 import server/attachments
-import server/http { Created, Reply, Request }
+import server/http { Created, Reply, Request, Response }
 import server/verbs { Verbs }
-import ./access { Contributor }
+import ./access { Contributor, Writer }
 import ./names { MediaType, Name }
-import ./state { Asset, database, max_assets, max_versions, State, Version }
+import ./state { Asset, database, max_assets, max_versions, Score, State, Version }
 
 const max_file_bytes = 256 << 20
 
@@ -17,12 +17,24 @@ pub fn add_routes(edit router: http.Router<Text>) {
 
   router.read("GET /issues/:id/assets", list)
   router.stream("GET /issues/:id/assets/:name/versions/:version_id", download)
+  router.write("PUT /issues/:id/assets/:name/versions/:version_id/score", set_score)
+  router.write("DELETE /issues/:id/assets/:name/versions/:version_id", delete_version)
+  router.write("PATCH /issues/:id/assets/:name", mark)
+  router.write("DELETE /issues/:id/assets/:name", delete)
 }
 
-data VersionView { id: Text, file_name: Text, media_type: Text, bytes: Int, sha256: Text }
+data VersionView {
+  id: Text,
+  file_name: Text,
+  media_type: Text,
+  bytes: Int,
+  sha256: Text,
+  score: Int?,
+}
+
 VersionView is Json { writes_null = true }
 
-data AssetView is Json { name: Text, versions: List<VersionView> }
+data AssetView is Json { name: Text, must_attach: Bool, versions: List<VersionView> }
 data AssetList is Json { assets: List<AssetView> }
 
 fn view_version(version: Version) -> VersionView {
@@ -32,11 +44,12 @@ fn view_version(version: Version) -> VersionView {
     media_type: version.media_type,
     bytes: version.file.blob.size,
     sha256: version.file.sha256,
+    score: version.score,
   }
 }
 
 fn view(name: Str, asset: Asset) -> AssetView {
-  AssetView { name, versions: asset.versions.map(view_version) }
+  AssetView { name, must_attach: asset.must_attach, versions: asset.versions.map(view_version) }
 }
 
 data Upload is http.Query { file_name: Name }
@@ -64,7 +77,14 @@ fn upload(
     },
     (state, tx, file) => {
       if file.blob.size == 0 { fail error.bad_request("the file is empty") }
-      version = Version { id: tx.new_id(), file_name: wanted.file_name, media_type, file }
+      version = Version {
+        id: tx.new_id(),
+        file_name: wanted.file_name,
+        media_type,
+        file,
+        uploader_id: tx.user_id,
+      }
+
       var asset = state.assets.get((id, asset_name)) else Asset {}
       asset.versions.push(version)
       state.assets.put((id, asset_name), asset)
@@ -117,4 +137,71 @@ fn download(
 pub fn send_file(request: Request, version: Version, edit out: http.Stream) {
   Version { file, media_type, file_name, .. } = version
   attachments.send(request, database.upload_folder(), file, media_type, file_name, edit out)
+}
+
+// A null takes the version out of the running.
+data ScoreForm is Json { score: Score?? }
+
+fn set_score(
+  writer: Writer,
+  request: Request,
+  id: Str,
+  name: Str,
+  version_id: Str,
+  form: ScoreForm,
+) -> Response {
+  score = error.check_field("score", form.score, "is needed")
+  database.write(request, writer.caller, (state, _) => {
+    var asset = state.asset(id, name)
+    for edit version in asset.versions {
+      if version.id == version_id { version.score = score }
+    }
+
+    scored = asset.version(version_id)
+    state.assets.put((id, name), asset)
+    http.json_of(200, view_version(scored))
+  })
+}
+
+fn delete_version(
+  contributor: Contributor,
+  request: Request,
+  id: Str,
+  name: Str,
+  version_id: Str,
+) -> Response {
+  database.write(request, contributor.caller, (state, tx) => {
+    var asset = state.asset(id, name)
+    if not access.may_delete(tx, asset.version(version_id)) {
+      fail error.forbidden("a contributor may only delete their own unscored versions")
+    }
+
+    // An asset that must be attached stays, so that the issue can't go out without it.
+    asset.versions.retain(version => version.id != version_id)
+    if asset.versions.is_empty() and not asset.must_attach {
+      state.assets.remove((id, name))
+    } else {
+      state.assets.put((id, name), asset)
+    }
+
+    http.empty(204)
+  })
+}
+
+data MarkForm is Json { must_attach: Bool }
+
+fn mark(writer: Writer, request: Request, id: Str, name: Str, form: MarkForm) -> Response {
+  database.write(request, writer.caller, (state, _) => {
+    asset = Asset { ..state.asset(id, name), must_attach: form.must_attach }
+    state.assets.put((id, name), asset)
+    http.json_of(200, view(name, asset))
+  })
+}
+
+fn delete(writer: Writer, request: Request, id: Str, name: Str) -> Response {
+  database.write(request, writer.caller, (state, _) => {
+    _ = state.asset(id, name)
+    state.assets.remove((id, name))
+    http.empty(204)
+  })
 }

@@ -1,5 +1,8 @@
 import server/scenarios { count_files_containing, power_loss, start, wait }
-import ./scene { contributor, new_issue, new_version, post_file, with_server, writer }
+import ./scene {
+  contributor, give_score, new_issue, new_version, post_file, require_attachment, with_server,
+  writer,
+}
 
 with scenarios
 
@@ -47,5 +50,44 @@ test "deleting a draft frees its files" {
     expect writer().delete(issue).status() == 204
     wait(1h)
     expect writer().get(version).status() == 404 and count_files_containing("the old map") == 0
+  })
+}
+
+test "only a writer scores a version, from 0 to 1000, and can take the score back" {
+  with_server(() => {
+    (carl, issue) = (contributor(), new_issue())
+    version = new_version(carl, issue, "map", "x")
+    expect carl.put("{version}/score", `{"score":5}`).status() == 403
+    expect give_score(version, 1000).int_at("score") == 1000
+    for score in [-1, 1001] { expect give_score(version, score).status() == 400 }
+    expect give_score("{version}0", 5).status() == 404
+    expect writer().put("{version}/score", `{}`).status() == 400
+    expect carl.get("{issue}/assets").int_at("assets.0.versions.0.score") == 1000
+    expect writer().put("{version}/score", `{"score":null}`).json_at("score") == "null"
+  })
+}
+
+test "a contributor deletes only their own unscored versions" {
+  with_server(() => {
+    (carl, cleo, issue) = (contributor(), contributor("cleo"), new_issue())
+    (scored, unscored) =
+      (new_version(carl, issue, "map", "x"), new_version(carl, issue, "map", "y"))
+    _ = give_score(scored, 0)
+    expect carl.delete(scored).status() == 403 and cleo.delete(unscored).status() == 403
+    expect carl.delete(unscored).status() == 204 and writer().delete(scored).status() == 204
+    expect carl.get("{issue}/assets").int_at("assets.size") == 0
+  })
+}
+
+test "an asset that must be attached outlasts its versions, until a writer deletes it" {
+  with_server(() => {
+    (carl, issue) = (contributor(), new_issue())
+    version = new_version(carl, issue, "form", "x")
+    expect require_attachment(issue, "form").status() == 200
+    expect carl.delete(version).status() == 204
+    expect carl.get("{issue}/assets").json_at("assets.0.must_attach") == "true"
+    expect carl.delete("{issue}/assets/form").status() == 403
+    expect writer().delete("{issue}/assets/form").status() == 204
+    expect carl.get("{issue}/assets").int_at("assets.size") == 0
   })
 }

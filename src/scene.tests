@@ -39,3 +39,11 @@ pub fn post_file(by: TestClient, issue: Str, asset: Str, contents: [u8]) -> Repl
 pub fn new_version(by: TestClient, issue: Str, asset: Str, contents: [u8]) -> Text {
   "{issue}/assets/{asset}/versions/{post_file(by, issue, asset, contents).text_at("id")}"
 }
+
+pub fn give_score(version: Str, score: Int) -> Reply {
+  writer().put("{version}/score", json.object().put("score", score).finish())
+}
+
+pub fn require_attachment(issue: Str, asset: Str) -> Reply {
+  writer().patch("{issue}/assets/{asset}", `{"must_attach":true}`)
+}

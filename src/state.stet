@@ -9,15 +9,24 @@ pub const max_assets = 100
 pub const max_versions = 16
 
 pub type Title = Text where 1 <= it.char_count() <= 200
+pub type Score = Int where 0 <= it <= 1000
 pub type ByteCount = Int where 0 <= it <= 1 << 40
 
 // `reserved_bytes` is the part of the limit that's kept for the mail's headers and its own text.
 pub data Issue { title: Title, limit_bytes: ByteCount, reserved_bytes: ByteCount }
 
-// One size of an asset.
-pub data Version { id: Text, file_name: Name, media_type: MediaType, file: attachments.File }
+// One size of an asset. Its file is never replaced, so a score is always for the bytes that the
+// writer saw.
+pub data Version {
+  id: Text,
+  file_name: Name,
+  media_type: MediaType,
+  file: attachments.File,
+  uploader_id: Text,
+  score: Score? = none,
+}
 
-pub data Asset { versions: List<Version> = [] }
+pub data Asset { versions: List<Version> = [], must_attach: Bool = false }
 
 pub fn Asset.version(self, id: Str) -> Version {
   error.found(@versions.first_where(version => version.id == id))
