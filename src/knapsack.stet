@@ -46,6 +46,14 @@ pub fn best<T: Item + Copy + Equal + Owned>(groups: [List<T>], room: Int) -> Lis
   }
 
   top_score = try rows[groups.size].find_last_where(bytes => bytes <= room)
+  prove every score in top_score + 1..rows[groups.size].size { rows[groups.size][score] > room }
+  prove every other: List<T> {
+    if is_selection(groups, other) and bytes_of(other) <= room { score_of(other) <= top_score }
+  } by {
+    none_is_lighter(groups, rows, other, groups.size)
+    prove rows[groups.size][score_of(other)] <= room
+  }
+
   trace_back(groups, rows, top_score)
 }
 
@@ -115,8 +123,16 @@ fn trace_back<T: Item + Copy + Equal + Owned>(
     invariant bytes_of(chosen) + rows[n][target] == rows[groups.size][top_score]
 
     step = lightest(rows[n], group, target) else panic("each score in a row can be reached")
-    chosen.insert(0, group[step.at])
-    target = still_needed(target, group[step.at])
+    item = group[step.at]
+    prove rows[n + 1][target] == step.bytes by {
+      prove is_least(rows[n], group, target, rows[n + 1][target])
+    }
+
+    prove step.bytes == rows[n][still_needed(target, item)] + item.bytes()
+    spec later = chosen
+    chosen.insert(0, item)
+    prove bytes_of(chosen) == item.bytes() + bytes_of(later)
+    target = still_needed(target, item)
   }
 
   chosen
