@@ -118,7 +118,7 @@ fn check_room(state: State, id: Str, name: Str) {
 fn list(_: Contributor, request: Request, id: Str) -> AssetList {
   database.read(request, state => {
     _ = state.issue(id)
-    AssetList { assets: state.assets.all().under(id).map(row => view(row.key().1, row.value())) }
+    AssetList { assets: state.assets_of(id).map(((name, asset)) => view(name, asset)) }
   })
 }
 

@@ -9,6 +9,7 @@ import server/config
 import server/http
 import server/saved_state
 import ./access
+import ./approval
 import ./assets
 import ./issues
 import ./state { database }
@@ -18,6 +19,7 @@ fn add_routes(edit router: http.Router<Text>) {
   team.add_routes(edit router)
   issues.add_routes(edit router)
   assets.add_routes(edit router)
+  approval.add_routes(edit router)
   router.health("/healthz", () => true)
 }
 
@@ -26,12 +28,14 @@ pub fn main() {
   host = settings.host("HOST") else "127.0.0.1"
   port = settings.port("PORT") else 8080
   writers = config.tokens_from_env("WRITER_TOKENS")
+  public_url = approval.public_url_from_env()
   http_config = http.Config { max_body: 65_536, logged_params: ["id"] }
   files = attachments.Options { max_bytes_per_owner: 8 << 30 }  // A file's owner is its issue.
 
   // Check the settings first, since opening the data may upgrade it, and that can't be undone.
   http_config.validate(host)
-  with saved_state.Store = database.open(saved_state.Options { files }) {
+  with saved_state.Store = database.open(saved_state.Options { files }),
+      settings.Given = settings.give(public_url) {
     cores.each(config.core_count(port), _ => {
       http.serve(
         host,

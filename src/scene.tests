@@ -3,10 +3,15 @@ import json
 import server/scenarios { Reply, TestClient, as_user }
 import ./main
 
+pub const public_url = "https://news.example"
 const writer_token = "the-writers-long-secret-token"
 
 pub fn with_server(scene: fn()) {
-  scenarios.run(main.main, settings: ["WRITER_TOKENS=wendy:{writer_token}"], scene)
+  scenarios.run(
+    main.main,
+    settings: ["WRITER_TOKENS=wendy:{writer_token}", "PUBLIC_URL={public_url}/"],
+    scene,
+  )
 }
 
 pub fn bearer(name: Str, token: Str) -> TestClient {
@@ -46,4 +51,19 @@ pub fn give_score(version: Str, score: Int) -> Reply {
 
 pub fn require_attachment(issue: Str, asset: Str) -> Reply {
   writer().patch("{issue}/assets/{asset}", `{"must_attach":true}`)
+}
+
+// The paths of a draft and its versions. Its plan attaches `small_photo` and links `handout`.
+pub data Sample { issue: Text, small_photo: Text, large_photo: Text, handout: Text }
+
+pub fn sample_issue() -> Sample {
+  issue = new_issue(limit_bytes: 2000)
+  small_photo = new_version(writer(), issue, "photo", "small photo ".repeat(50))
+  large_photo = new_version(writer(), issue, "photo", "large photo ".repeat(500))
+  handout = new_version(writer(), issue, "handout", "the handout ".repeat(500))
+  for (version, score) in [(small_photo, 4), (large_photo, 9), (handout, 6)] {
+    _ = give_score(version, score)
+  }
+
+  Sample { issue, small_photo, large_photo, handout }
 }

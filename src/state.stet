@@ -63,6 +63,11 @@ pub fn State.asset(self, issue_id: Str, name: Str) -> Asset {
   error.found(@assets.get((issue_id, name)))
 }
 
+// In the order of their names.
+pub fn State.assets_of(self, issue_id: Str) -> List<(Text, Asset)> {
+  @assets.all().under(issue_id).map(row => (row.key().1, row.value()))
+}
+
 pub State is saved_state.Stored {
   keeps_files = true
 
