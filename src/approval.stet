@@ -1,7 +1,7 @@
-// The routes by which a writer previews an issue's plan.
+// The routes by which a writer previews an issue's plan, and approves it for sending.
 import error
 import settings
-import server/http { Request }
+import server/http { Request, Response }
 import server/verbs { Verbs }
 import ./access { Writer }
 import ./mail
@@ -9,7 +9,11 @@ import ./manifest_view { ManifestView }
 import ./plan { Manifest, Refusal }
 import ./state { Asset, database, Issue }
 
-pub fn add_routes(edit router: http.Router<Text>) { router.read("GET /issues/:id/plan", preview) }
+pub fn add_routes(edit router: http.Router<Text>) {
+  router.read("GET /issues/:id/plan", preview)
+  router.write("POST /issues/:id/approval", approve)
+  router.write("DELETE /issues/:id/approval", reopen)
+}
 
 // The address at which readers reach this service, without a final slash.
 pub data PublicUrl { text: Text }
@@ -28,10 +32,36 @@ pub fn public_url_from_env() -> PublicUrl {
 
 fn preview(_: Writer, request: Request, id: Str) -> ManifestView {
   (issue, assets) = database.read(request, state => (state.issue(id), state.assets_of(id)))
-  manifest_view.view(id, issue, solve(request, id, issue, assets))
+  manifest_view.view(id, issue, manifest_for(request, id, issue, assets))
 }
 
-fn solve(request: Request, id: Str, issue: Issue, assets: [(Text, Asset)]) -> Manifest {
+fn approve(writer: Writer, request: Request, id: Str) -> Response {
+  (issue, assets) = database.read(request, state => (state.issue(id), state.assets_of(id)))
+
+  // Solving inside the change would hold up every other write.
+  manifest = manifest_for(request, id, issue, assets)
+  database.write(request, writer.caller, (state, _) => {
+    if state.draft(id) != issue or state.assets_of(id) != assets {
+      fail error.conflict("the issue changed while it was being planned", code: "changed")
+    }
+
+    state.issues.put(id, Issue { ..issue, stage: :approved(manifest) })
+    http.json_of(200, manifest_view.view(id, issue, manifest))
+  })
+}
+
+fn reopen(writer: Writer, request: Request, id: Str) -> Response {
+  database.write(request, writer.caller, (state, _) => {
+    issue = state.issue(id)
+    state.issues.put(id, Issue { ..issue, stage: :draft })
+    http.empty(204)
+  })
+}
+
+// Only a draft is planned afresh.
+fn manifest_for(request: Request, id: Str, issue: Issue, assets: [(Text, Asset)]) -> Manifest {
+  if issue.manifest() is some(saved) { return saved }
+
   public_url = settings.Given<PublicUrl>.get()
   context = plan.Context { boundary: mail.boundary(id), links_url: "{public_url.text}/files/{id}/" }
   request.compute(() => plan.plan(issue, assets, context) catch refusal { fail to_error(refusal) })

@@ -1,5 +1,9 @@
+import tasks
 import server/scenarios
-import ./scene { new_version, require_attachment, sample_issue, with_server, writer }
+import ./scene {
+  Sample, give_score, post_file, try_every_edit, new_version, require_attachment, sample_issue,
+  with_server, writer,
+}
 
 with scenarios
 
@@ -34,5 +38,44 @@ test "a refusal names the unscored asset, or the limit that would be enough" {
     enough = too_large.text_at("message").words().filter_map(it => it.to_int())[0]
     _ = writer().patch(issue, "\{\"limit_bytes\":{enough}}")
     expect writer().get("{issue}/plan").int_at("message_bytes") == enough
+  })
+}
+
+test "an approved issue can't be edited until it's reopened" {
+  with_server(() => {
+    Sample { issue, handout, .. } = sample_issue()
+    previewed = writer().get("{issue}/plan").body
+    expect writer().post("{issue}/approval", "").body == previewed
+    expect writer().get(issue).text_at("stage") == "approved"
+    for refused in try_every_edit(issue, handout) { expect refused.text_at("error") == "not_draft" }
+    expect writer().get("{issue}/plan").body == previewed
+
+    expect writer().delete("{issue}/approval").status() == 204
+    expect give_score(handout, 1).status() == 200
+  })
+}
+
+test "an issue that doesn't fit can't be approved" {
+  with_server(() => {
+    issue = sample_issue().issue
+    _ = require_attachment(issue, "handout")
+    expect writer().post("{issue}/approval", "").text_at("error") == "too_large"
+    expect writer().get(issue).text_at("stage") == "draft"
+  })
+}
+
+test "an edit that races an approval is either refused or counted" {
+  with_server(() => {
+    issue = sample_issue().issue
+    edit_number = each(0..3)
+    statuses = simulate(only: [], () => tasks.map_index(2, i => match (i, edit_number) {
+      (0, _) => writer().post("{issue}/approval", "").status()
+      (_, 0) => post_file(writer(), issue, "late", "x").status()
+      (_, 1) => require_attachment(issue, "handout").status()
+      else => writer().patch(issue, `{"limit_bytes":200}`).status()
+    }))
+
+    // Each of those edits leaves the issue without a plan, so they can't both succeed.
+    expect statuses.sorted() is [200 | 201, 409]
   })
 }

@@ -72,7 +72,7 @@ fn upload(
     edit out,
     database,
     (state, _) => {
-      check_room(state, id, asset_name)
+      check_can_add(state, id, asset_name)
       id  // The quota is the issue's, so files that are kept forever never block a contributor.
     },
     (state, tx, file) => {
@@ -104,8 +104,8 @@ fn media_type_of(request: Request) -> MediaType {
   fail error.new(415, "send the file itself, with its own content type", code: "bad_type")
 }
 
-fn check_room(state: State, id: Str, name: Str) {
-  _ = state.issue(id)
+fn check_can_add(state: State, id: Str, name: Str) {
+  _ = state.draft(id)
   if state.assets.get((id, name)) is some(asset) {
     if asset.versions.size >= max_versions {
       fail error.conflict("an asset has at most {max_versions} versions", code: "too_many")
@@ -152,7 +152,7 @@ fn set_score(
 ) -> Response {
   score = error.check_field("score", form.score, "is needed")
   database.write(request, writer.caller, (state, _) => {
-    var asset = state.asset(id, name)
+    var asset = state.draft_asset(id, name)
     for edit version in asset.versions {
       if version.id == version_id { version.score = score }
     }
@@ -171,7 +171,7 @@ fn delete_version(
   version_id: Str,
 ) -> Response {
   database.write(request, contributor.caller, (state, tx) => {
-    var asset = state.asset(id, name)
+    var asset = state.draft_asset(id, name)
     if not access.may_delete(tx, asset.version(version_id)) {
       fail error.forbidden("a contributor may only delete their own unscored versions")
     }
@@ -192,7 +192,7 @@ data MarkForm is Json { must_attach: Bool }
 
 fn mark(writer: Writer, request: Request, id: Str, name: Str, form: MarkForm) -> Response {
   database.write(request, writer.caller, (state, _) => {
-    asset = Asset { ..state.asset(id, name), must_attach: form.must_attach }
+    asset = Asset { ..state.draft_asset(id, name), must_attach: form.must_attach }
     state.assets.put((id, name), asset)
     http.json_of(200, view(name, asset))
   })
@@ -200,7 +200,7 @@ fn mark(writer: Writer, request: Request, id: Str, name: Str, form: MarkForm) ->
 
 fn delete(writer: Writer, request: Request, id: Str, name: Str) -> Response {
   database.write(request, writer.caller, (state, _) => {
-    _ = state.asset(id, name)
+    _ = state.draft_asset(id, name)
     state.assets.remove((id, name))
     http.empty(204)
   })

@@ -13,7 +13,7 @@ pub fn add_routes(edit router: http.Router<Text>) {
   router.write("DELETE /issues/:id", delete)
 }
 
-data IssueView is Json { id: Text, title: Text, limit_bytes: Int, reserved_bytes: Int }
+data IssueView is Json { id: Text, title: Text, limit_bytes: Int, reserved_bytes: Int, stage: Text }
 
 fn view(id: Str, issue: Issue) -> IssueView {
   IssueView {
@@ -21,6 +21,10 @@ fn view(id: Str, issue: Issue) -> IssueView {
     title: issue.title,
     limit_bytes: issue.limit_bytes,
     reserved_bytes: issue.reserved_bytes,
+    stage: match issue.stage {
+      :draft => "draft"
+      :approved(_) => "approved"
+    },
   }
 }
 
@@ -59,7 +63,7 @@ fn show(_: Contributor, request: Request, id: Str) -> IssueView {
 
 fn update(writer: Writer, request: Request, id: Str, patch: http.Patch<IssueForm>) -> Response {
   database.write(request, writer.caller, (state, _) => {
-    Issue { title, limit_bytes, reserved_bytes } = state.issue(id)
+    Issue { title, limit_bytes, reserved_bytes, .. } = state.draft(id)
     issue = patch.applied_to(IssueForm { title, limit_bytes, reserved_bytes }).draft()
     state.issues.put(id, issue)
     http.json_of(200, view(id, issue))
@@ -68,7 +72,7 @@ fn update(writer: Writer, request: Request, id: Str, patch: http.Patch<IssueForm
 
 fn delete(writer: Writer, request: Request, id: Str) -> Response {
   database.write(request, writer.caller, (state, _) => {
-    _ = state.issue(id)
+    _ = state.draft(id)
     state.issues.remove(id)
     _ = state.assets.remove_range(:under(id))
     http.empty(204)

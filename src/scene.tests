@@ -67,3 +67,17 @@ pub fn sample_issue() -> Sample {
 
   Sample { issue, small_photo, large_photo, handout }
 }
+
+// Sends each request that would change a sample issue if it were a draft.
+pub fn try_every_edit(issue: Str, version: Str) -> List<Reply> {
+  [
+    writer().patch(issue, `{"limit_bytes":1}`),
+    post_file(writer(), issue, "handout", "another"),
+    give_score(version, 1),
+    require_attachment(issue, "handout"),
+    writer().post("{issue}/approval", ""),
+    writer().delete(version),
+    writer().delete("{issue}/assets/handout"),
+    writer().delete(issue),
+  ]
+}

@@ -4,6 +4,7 @@ import server/attachments
 import server/saved_state { Tx }
 import server/store
 import ./names { MediaType, Name }
+import ./plan { Manifest }
 
 pub const max_assets = 100
 pub const max_versions = 16
@@ -12,8 +13,28 @@ pub type Title = Text where 1 <= it.char_count() <= 200
 pub type Score = Int where 0 <= it <= 1000
 pub type ByteCount = Int where 0 <= it <= 1 << 40
 
+pub type Stage = draft | approved(Manifest)
+
 // `reserved_bytes` is the part of the limit that's kept for the mail's headers and its own text.
-pub data Issue { title: Title, limit_bytes: ByteCount, reserved_bytes: ByteCount }
+pub data Issue {
+  title: Title,
+  limit_bytes: ByteCount,
+  reserved_bytes: ByteCount,
+  stage: Stage = :draft,
+}
+
+pub fn Issue.manifest(self) -> Manifest? {
+  match @stage {
+    :draft => none
+    :approved(manifest) => manifest
+  }
+}
+
+fn Issue.fits_its_limit(self) -> Bool {
+  manifest = @manifest() else return true
+  manifest.frame.reserved_bytes == @reserved_bytes
+    and manifest.frame.message_bytes(manifest.entries) <= @limit_bytes
+}
 
 // One size of an asset. Its file is never replaced, so a score is always for the bytes that the
 // writer saw.
@@ -59,6 +80,21 @@ pub const database = saved_state.Database<State>.new()
 
 pub fn State.issue(self, id: Str) -> Issue { error.found(@issues.get(id)) }
 
+// Call this before any edit of an issue or its assets.
+pub fn State.draft(self, id: Str) -> Issue {
+  issue = @issue(id)
+  if issue.stage is not :draft {
+    fail error.conflict("the issue isn't a draft", code: "not_draft")
+  }
+
+  issue
+}
+
+pub fn State.draft_asset(self, issue_id: Str, name: Str) -> Asset {
+  _ = @draft(issue_id)
+  @asset(issue_id, name)
+}
+
 pub fn State.asset(self, issue_id: Str, name: Str) -> Asset {
   error.found(@assets.get((issue_id, name)))
 }
@@ -78,8 +114,17 @@ pub State is saved_state.Stored {
     }
   }
 
-  fn rules(_before: State, after: State, edit _tx: Tx) {
-    // A new table won't compile until it's listed here.
-    State { issues: _, assets: _, keys: _ } = after
+  // This runs after every change, whichever route made it. If a rule is broken, nothing is saved.
+  fn rules(before: State, after: State, edit tx: Tx) {
+    State { issues, assets, keys: _ } = after  // A new table won't compile until it's listed here.
+
+    fits = issues.all_changes(before.issues, (_, _, new) => new?.fits_its_limit() != false)
+    tx.guard_rule("a manifest fits its issue's limit", fits)
+
+    is_frozen = assets.all_changes(before.assets, ((id, _), _, _) => {
+      issues.get(id)?.stage is not some(:approved(_))
+    })
+
+    tx.guard_rule("an approved issue's assets don't change", is_frozen)
   }
 }
