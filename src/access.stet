@@ -44,6 +44,20 @@ pub Contributor is verbs.Caller<Text> {
   }
 }
 
+// A writer may do whatever the sending program may.
+pub check Sender { pub readonly caller: SignedIn<Text> }
+
+pub Sender is verbs.Caller<Text> {
+  checks = ["not a contributor"]
+  fn admit(take by: SignedIn<Text>, _given: (), edit _tx: NoDatabase) -> Sender {
+    if by.role != Role.sender.rank and by.role != Role.writer.rank {
+      fail error.forbidden("only a sender or a writer may do that")
+    }
+
+    Sender { caller: by }
+  }
+}
+
 // A contributor may take back their own upload, until a writer has scored it.
 pub fn may_delete(tx: Tx, version: Version) -> Bool {
   tx.role == Role.writer.rank or (version.uploader_id == tx.user_id and version.score is none)

@@ -52,7 +52,7 @@ fn approve(writer: Writer, request: Request, id: Str) -> Response {
 
 fn reopen(writer: Writer, request: Request, id: Str) -> Response {
   database.write(request, writer.caller, (state, _) => {
-    issue = state.issue(id)
+    issue = state.unsent(id)
     state.issues.put(id, Issue { ..issue, stage: :draft })
     http.empty(204)
   })

@@ -13,7 +13,14 @@ pub fn add_routes(edit router: http.Router<Text>) {
   router.write("DELETE /issues/:id", delete)
 }
 
-data IssueView is Json { id: Text, title: Text, limit_bytes: Int, reserved_bytes: Int, stage: Text }
+data IssueView is Json {
+  id: Text,
+  title: Text,
+  limit_bytes: Int,
+  reserved_bytes: Int,
+  stage: Text,
+  sent_at: Moment?,
+}
 
 fn view(id: Str, issue: Issue) -> IssueView {
   IssueView {
@@ -21,10 +28,8 @@ fn view(id: Str, issue: Issue) -> IssueView {
     title: issue.title,
     limit_bytes: issue.limit_bytes,
     reserved_bytes: issue.reserved_bytes,
-    stage: match issue.stage {
-      :draft => "draft"
-      :approved(_) => "approved"
-    },
+    stage: issue.stage.word(),
+    sent_at: if issue.stage is :sent(_, at) { at } else { none },
   }
 }
 

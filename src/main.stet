@@ -12,6 +12,7 @@ import ./access
 import ./approval
 import ./assets
 import ./issues
+import ./sending
 import ./state { database }
 import ./team
 
@@ -20,6 +21,7 @@ fn add_routes(edit router: http.Router<Text>) {
   issues.add_routes(edit router)
   assets.add_routes(edit router)
   approval.add_routes(edit router)
+  sending.add_routes(edit router)
   router.health("/healthz", () => true)
 }
 

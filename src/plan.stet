@@ -7,6 +7,10 @@ import ./state { Asset, Issue, Score, Version }
 // How an issue's mail is put together. It has one entry for each asset.
 pub data Manifest { boundary: Text, frame: Frame, entries: List<Entry> }
 
+pub fn Manifest.entry_for(self, version_id: Str) -> Entry? {
+  @entries.first_where(entry => entry.version.id == version_id)
+}
+
 pub type Refusal = unscored(asset: Text) | too_large(smallest_bytes: Int)
 
 // A link's address is `links_url` and then the version's id.

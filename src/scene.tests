@@ -35,6 +35,8 @@ pub fn with_new_key(name: Str, role: Str) -> (TestClient, Text) {
 
 pub fn contributor(name: Str = "carl") -> TestClient { with_new_key(name, "contributor").0 }
 
+pub fn mailer() -> TestClient { with_new_key("mailer", "sender").0 }
+
 pub fn post_file(by: TestClient, issue: Str, asset: Str, contents: [u8]) -> Reply {
   by.with_header("content-type", "image/png")
     .call_with_bytes("POST", "{issue}/assets/{asset}/versions?file_name={asset}.png", contents)

@@ -13,7 +13,17 @@ pub type Title = Text where 1 <= it.char_count() <= 200
 pub type Score = Int where 0 <= it <= 1000
 pub type ByteCount = Int where 0 <= it <= 1 << 40
 
-pub type Stage = draft | approved(Manifest)
+// A manifest holds its own reference to each of its files, and the store keeps a file for as long
+// as any row does.
+pub type Stage = draft | approved(Manifest) | sent(manifest: Manifest, at: Moment)
+
+pub fn Stage.word(self) -> Str {
+  match self {
+    :draft => "draft"
+    :approved(_) => "approved"
+    :sent(_, _) => "sent"
+  }
+}
 
 // `reserved_bytes` is the part of the limit that's kept for the mail's headers and its own text.
 pub data Issue {
@@ -26,7 +36,7 @@ pub data Issue {
 pub fn Issue.manifest(self) -> Manifest? {
   match @stage {
     :draft => none
-    :approved(manifest) => manifest
+    :approved(manifest) | :sent(manifest, _) => manifest
   }
 }
 
@@ -34,6 +44,12 @@ fn Issue.fits_its_limit(self) -> Bool {
   manifest = @manifest() else return true
   manifest.frame.reserved_bytes == @reserved_bytes
     and manifest.frame.message_bytes(manifest.entries) <= @limit_bytes
+}
+
+pub data IssueIndexes { stage: store.Index<Text> }
+
+pub IssueIndexes is store.Indexes<Text, Issue> {
+  fn add_keys(edit self, _id: Text, issue: Issue) { @stage.add(issue.stage.word()) }
 }
 
 // One size of an asset. Its file is never replaced, so a score is always for the bytes that the
@@ -69,7 +85,7 @@ pub KeyIndexes is store.Indexes<Text, Key> {
 }
 
 pub type State {
-  pub issues: store.Table<Text, Issue> = store.Table(),
+  pub issues: store.Table<Text, Issue, store.InMemory, IssueIndexes> = store.Table(),
   pub assets: store.Table<(Text, Text), Asset> = store.Table(),  // by issue and name
   pub keys: store.Table<Text, Key, store.InMemory, KeyIndexes> = store.Table(),
 }
@@ -88,6 +104,21 @@ pub fn State.draft(self, id: Str) -> Issue {
   }
 
   issue
+}
+
+pub fn State.unsent(self, id: Str) -> Issue {
+  issue = @issue(id)
+  if issue.stage is :sent(_, _) {
+    fail error.conflict("the issue has been sent", code: "already_sent")
+  }
+
+  issue
+}
+
+pub fn State.sent_manifest(self, id: Str) -> Manifest {
+  :sent(manifest, _) =
+    @issue(id).stage else fail error.conflict("the issue hasn't been sent", code: "not_sent")
+  manifest
 }
 
 pub fn State.draft_asset(self, issue_id: Str, name: Str) -> Asset {
@@ -117,6 +148,19 @@ pub State is saved_state.Stored {
   // This runs after every change, whichever route made it. If a rule is broken, nothing is saved.
   fn rules(before: State, after: State, edit tx: Tx) {
     State { issues, assets, keys: _ } = after  // A new table won't compile until it's listed here.
+
+    is_final = issues.all_old_rows(before.issues, issue => issue.stage is not :sent(_, _))
+    kept_is_final = tx.keeps_rule("a sent issue is never changed or removed", is_final)
+    proved require kept_is_final
+
+    as_approved = issues.all_changes(before.issues, (_, earlier, later) => match later?.stage {
+      some(:sent(manifest, _)) =>
+        earlier?.stage is some(:approved(approved)) and approved == manifest
+      else => true
+    })
+
+    kept_as_approved = tx.keeps_rule("what's sent is what was approved", as_approved)
+    proved require kept_as_approved
 
     fits = issues.all_changes(before.issues, (_, _, new) => new?.fits_its_limit() != false)
     tx.guard_rule("a manifest fits its issue's limit", fits)

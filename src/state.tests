@@ -44,3 +44,19 @@ test "an approved issue's assets don't change" {
     state => state.assets.put(("1", "new"), Asset {}),
   )
 }
+
+test "a sent issue is never changed or removed" {
+  sent = Stage.sent(empty_manifest(), Moment.epoch())
+  expect not is_allowed(sent, state => state.issues.remove("1"))
+  expect not is_allowed(sent, state => state.issues.put("1", issue_at(:draft)))
+}
+
+test "what's sent is what was approved" {
+  sent = issue_at(:sent(empty_manifest(), Moment.epoch()))
+  other = Manifest { ..empty_manifest(), boundary: "C" }
+  expect is_allowed(:approved(empty_manifest()), state => state.issues.put("1", sent))
+  expect not is_allowed(
+    each(Stage.draft, Stage.approved(other)),
+    state => state.issues.put("1", sent),
+  )
+}

@@ -1,0 +1,51 @@
+// The routes for the sending program.
+//
+// It only gets a manifest by marking the issue as sent. If it could mail one first, and crashed
+// before it said so, a writer could reopen the issue and break links that readers already have.
+import error
+import json { Json }
+import server/http { Request, Response }
+import server/verbs { Verbs }
+import ./access { Sender }
+import ./assets
+import ./manifest_view { ManifestView }
+import ./state { database, Issue }
+
+pub fn add_routes(edit router: http.Router<Text>) {
+  router.read("GET /outbox", outbox)
+  router.write("POST /issues/:id/send", send)
+  router.read("GET /issues/:id/manifest", show_manifest)
+  router.stream("GET /issues/:id/files/:version_id", download)
+}
+
+data Waiting is Json { id: Text, title: Text }
+data Outbox is Json { issues: List<Waiting> }
+
+// The oldest come first.
+fn outbox(_: Sender, request: Request) -> Outbox {
+  database.read(request, state => {
+    approved = state.issues.all_with_key(it => it.stage, "approved")
+    Outbox { issues: approved.map(row => Waiting { id: row.key(), title: row.value().title }) }
+  })
+}
+
+// This succeeds only once, so that two senders don't both mail an issue.
+fn send(sender: Sender, request: Request, id: Str) -> Response {
+  database.write(request, sender.caller, (state, tx) => {
+    issue = state.unsent(id)
+    :approved(manifest) =
+      issue.stage else fail error.conflict("the issue isn't approved", code: "not_approved")
+    state.issues.put(id, Issue { ..issue, stage: :sent(manifest, tx.now) })
+    http.json_of(200, manifest_view.view(id, issue, manifest))
+  })
+}
+
+fn show_manifest(_: Sender, request: Request, id: Str) -> ManifestView {
+  database.read(request, state => manifest_view.view(id, state.issue(id), state.sent_manifest(id)))
+}
+
+fn download(_: Sender, edit out: http.Stream, request: Request, id: Str, version_id: Str) {
+  entry =
+    database.read(request, state => error.found(state.sent_manifest(id).entry_for(version_id)))
+  assets.send_file(request, entry.version, edit out)
+}

@@ -1,0 +1,71 @@
+import tasks
+import server/scenarios
+import ./mail
+import ./scene { mailer, Sample, sample_issue, try_every_edit, with_server, writer }
+
+with scenarios
+
+test "the sender gets nothing until an issue is approved and marked as sent" {
+  with_server(() => {
+    (issue, sender) = (sample_issue().issue, mailer())
+    expect sender.get("/outbox").int_at("issues.size") == 0
+    expect sender.post("{issue}/send", "").text_at("error") == "not_approved"
+
+    approved = writer().post("{issue}/approval", "")
+    file = "{issue}/files/{approved.text_at("attachments.0.version_id")}"
+    expect issue.ends_with(sender.get("/outbox").text_at("issues.0.id"))
+    expect sender.get("{issue}/manifest").status() == 409 and sender.get(file).status() == 409
+
+    expect sender.post("{issue}/send", "").body == approved.body
+    expect sender.get("{issue}/manifest").body == approved.body and sender.get(file).status() == 200
+    expect sender.get("/outbox").int_at("issues.size") == 0
+    expect writer().get(issue).is_time_near("sent_at", 0s)
+  })
+}
+
+test "a mail that's built from the manifest has exactly the size that it gives" {
+  with_server(() => {
+    (issue, sender) = (sample_issue().issue, mailer())
+    (limit, links) = each((1000, 2), (2000, 1), (100_000, 0))
+    _ = writer().patch(issue, "\{\"limit_bytes\":{limit}}")
+    _ = writer().post("{issue}/approval", "")
+    manifest = sender.post("{issue}/send", "")
+    expect manifest.int_at("links.size") == links
+      and manifest.int_at("attachments.size") == 2 - links
+
+    var message = "x".repeat(100) + manifest.text_at("links_head")
+    for i in 0..links { message += manifest.text_at("links.{i}.line") }
+    for i in 0..2 - links {
+      file = sender.get("{issue}/files/{manifest.text_at("attachments.{i}.version_id")}")
+      message += manifest.text_at("attachments.{i}.head") + mail.base64_lines(file.bytes())
+    }
+
+    message += manifest.text_at("closing")
+    expect message.size == manifest.int_at("message_bytes") and message.size <= limit
+  })
+}
+
+test "a sent issue can't be edited, reopened or deleted" {
+  with_server(() => {
+    Sample { issue, handout, .. } = sample_issue()
+    _ = writer().post("{issue}/approval", "")
+    sent = writer().post("{issue}/send", "")
+    expect writer().delete("{issue}/approval").text_at("error") == "already_sent"
+    for refused in try_every_edit(issue, handout) { expect refused.text_at("error") == "not_draft" }
+    expect writer().get("{issue}/manifest").body == sent.body
+  })
+}
+
+test "when two senders and a writer who reopens race, only one of them succeeds" {
+  with_server(() => {
+    (issue, senders) = (sample_issue().issue, [mailer(), mailer()])
+    _ = writer().post("{issue}/approval", "")
+    statuses = simulate(only: [], () => tasks.map_index(3, i => {
+      if i == 2 { return writer().delete("{issue}/approval").status() }
+      senders[i].post("{issue}/send", "").status()
+    }))
+
+    expect statuses.sorted() is [200 | 204, 409, 409]
+    expect writer().get(issue).text_at("stage") == if statuses.has(200) { "sent" } else { "draft" }
+  })
+}
