@@ -4,6 +4,7 @@ import settings
 import server/http { Request, Response }
 import server/verbs { Verbs }
 import ./access { Writer }
+import ./links
 import ./mail
 import ./manifest_view { ManifestView }
 import ./plan { Manifest, Refusal }
@@ -63,7 +64,11 @@ fn manifest_for(request: Request, id: Str, issue: Issue, assets: [(Text, Asset)]
   if issue.manifest() is some(saved) { return saved }
 
   public_url = settings.Given<PublicUrl>.get()
-  context = plan.Context { boundary: mail.boundary(id), links_url: "{public_url.text}/files/{id}/" }
+  context = plan.Context {
+    boundary: mail.boundary(id),
+    links_url: links.url_prefix(public_url.text, id),
+  }
+
   request.compute(() => plan.plan(issue, assets, context) catch refusal { fail to_error(refusal) })
 }
 

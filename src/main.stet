@@ -12,6 +12,7 @@ import ./access
 import ./approval
 import ./assets
 import ./issues
+import ./links
 import ./sending
 import ./state { database }
 import ./team
@@ -22,6 +23,7 @@ fn add_routes(edit router: http.Router<Text>) {
   assets.add_routes(edit router)
   approval.add_routes(edit router)
   sending.add_routes(edit router)
+  links.add_routes(edit router)
   router.health("/healthz", () => true)
 }
 

@@ -3,7 +3,7 @@ import json
 import server/scenarios { Reply, TestClient, as_user }
 import ./main
 
-pub const public_url = "https://news.example"
+const public_url = "https://news.example"
 const writer_token = "the-writers-long-secret-token"
 
 pub fn with_server(scene: fn()) {
@@ -82,4 +82,9 @@ pub fn try_every_edit(issue: Str, version: Str) -> List<Reply> {
     writer().delete("{issue}/assets/handout"),
     writer().delete(issue),
   ]
+}
+
+// The path of a manifest's first link.
+pub fn link_path(manifest: Reply) -> Text {
+  manifest.text_at("links.0.url").trim_prefix(public_url)
 }
