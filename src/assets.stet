@@ -21,6 +21,7 @@ pub fn add_routes(edit router: http.Router<Text>) {
   router.write("DELETE /issues/:id/assets/:name/versions/:version_id", delete_version)
   router.write("PATCH /issues/:id/assets/:name", mark)
   router.write("DELETE /issues/:id/assets/:name", delete)
+  router.write("POST /issues/:id/cleanup", clean_up)
 }
 
 data VersionView {
@@ -203,5 +204,30 @@ fn delete(writer: Writer, request: Request, id: Str, name: Str) -> Response {
     _ = state.draft_asset(id, name)
     state.assets.remove((id, name))
     http.empty(204)
+  })
+}
+
+data Cleaned is Json { versions_removed: Int, bytes_freed: Int }
+
+// Removes the versions that a sent issue neither attaches nor links.
+fn clean_up(writer: Writer, request: Request, id: Str) -> Response {
+  database.write(request, writer.caller, (state, _) => {
+    manifest = state.sent_manifest(id)
+    var unused = List<Version>()
+    for (name, asset) in state.assets_of(id) {
+      var used = List<Version>()
+      for version in asset.versions {
+        if manifest.entry_for(version.id) is none {
+          unused.push(version)
+        } else {
+          used.push(version)
+        }
+      }
+
+      state.assets.put((id, name), Asset { ..asset, versions: used })
+    }
+
+    bytes_freed = unused.sum(version => version.file.blob.size)
+    http.json_of(200, Cleaned { versions_removed: unused.size, bytes_freed })
   })
 }

@@ -1,7 +1,7 @@
-import server/scenarios { count_files_containing, power_loss, start, wait }
+import server/scenarios { anonymous, count_files_containing, power_loss, start, wait }
 import ./scene {
-  contributor, give_score, new_issue, new_version, post_file, require_attachment, with_server,
-  writer,
+  contributor, link_path, sample_issue, give_score, new_issue, new_version, post_file,
+  require_attachment, with_server, writer,
 }
 
 with scenarios
@@ -89,5 +89,37 @@ test "an asset that must be attached outlasts its versions, until a writer delet
     expect carl.delete("{issue}/assets/form").status() == 403
     expect writer().delete("{issue}/assets/form").status() == 204
     expect carl.get("{issue}/assets").int_at("assets.size") == 0
+  })
+}
+
+test "a cleanup frees only the versions that a sent issue didn't use" {
+  with_server(() => {
+    sample = sample_issue()
+    _ = writer().post("{sample.issue}/approval", "")
+    expect writer().post("{sample.issue}/cleanup", "").text_at("error") == "not_sent"
+    link = link_path(writer().post("{sample.issue}/send", ""))
+
+    expect writer().post("{sample.issue}/cleanup", "").body
+      == `{"versions_removed":1,"bytes_freed":6000}`
+    expect writer().post("{sample.issue}/cleanup", "").int_at("versions_removed") == 0
+    wait(1h)
+    expect count_files_containing("large photo") == 0
+    expect writer().get(sample.small_photo).status() == 200
+    expect anonymous().get(link).body == "the handout ".repeat(500)
+  })
+}
+
+test "a link outlives a draft with the same file, and the key of whoever uploaded it" {
+  with_server(() => {
+    (carl, key) = scene.with_new_key("carl", "contributor")
+    (issue, draft, contents) = (new_issue(), new_issue(), "a map ".repeat(1000))
+    _ = give_score(new_version(carl, issue, "map", contents), 1)
+    _ = new_version(carl, draft, "map", contents)
+    _ = writer().post("{issue}/approval", "")
+    link = link_path(writer().post("{issue}/send", ""))
+
+    expect writer().delete(draft).status() == 204 and writer().delete(key).status() == 204
+    wait(1h)
+    expect anonymous().get(link).body == contents
   })
 }
