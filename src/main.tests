@@ -1,0 +1,119 @@
+// Tests of the whole service: who may use each route, and what survives a failure.
+import tasks
+import server/access_test { Customer }
+import server/request_search
+import server/scenarios { anonymous, Reply, TestClient, wait }
+import ./scene {
+  contributor, give_score, link_path, mailer, new_issue, new_version, post_file, sample_issue,
+  with_new_key, with_server, writer,
+}
+
+with scenarios
+
+fn once(client: TestClient, key: Str) -> TestClient { client.with_header("idempotency-key", key) }
+
+test "whatever fails, an acknowledged upload is kept and a retry doesn't add it twice" {
+  with_server(() => {
+    issue = new_issue()
+    first = simulate(() => post_file(once(writer(), "k"), issue, "map", "a map"))
+    id = post_file(once(writer(), "k"), issue, "map", "a map").text_at("id")
+    if first.end is :status(201) { expect first.text_at("id") == id }
+    expect writer().get("{issue}/assets").int_at("assets.0.versions.size") == 1
+    expect writer().get("{issue}/assets/map/versions/{id}").body == "a map"
+  })
+}
+
+test "whatever fails, once a sender has a manifest, its link works after a cleanup" {
+  with_server(() => {
+    issue = sample_issue().issue
+    approved = writer().post("{issue}/approval", "")
+    sent = simulate(() => {
+      reply = once(writer(), "k").post("{issue}/send", "")
+      _ = writer().post("{issue}/cleanup", "")
+      reply
+    })
+
+    link = link_path(approved)
+    if sent.end is :status(200) {
+      expect anonymous().get(link).body == "the handout ".repeat(500)
+    }
+
+    expect once(writer(), "k").post("{issue}/send", "").body == approved.body
+    expect anonymous().get(link).body == "the handout ".repeat(500)
+  })
+}
+
+test "uploads that race for an asset's last places can't overfill it, and none is lost" {
+  with_server(() => {
+    issue = new_issue()
+    for _ in 0..14 { _ = post_file(writer(), issue, "map", "x") }
+    statuses = simulate(
+      only: [],
+      () => tasks.map_index(3, _ => post_file(writer(), issue, "map", "y").status()),
+    )
+    expect statuses.sorted() == [201, 201, 409]
+    expect writer().get("{issue}/assets").int_at("assets.0.versions.size") == 16
+  })
+}
+
+test "a slow upload is refused if its key is revoked, or its issue approved, before it ends" {
+  with_server(() => {
+    (issue, (carl, key)) = (new_issue(), with_new_key("carl", "contributor"))
+    (method, path, refusal) = each(("DELETE", key, 401), ("POST", "{issue}/approval", 409))
+    statuses = tasks.map_index(2, i => {
+      if i == 0 {
+        return post_file(carl.with_slow_body(10s), issue, "map", "a map ".repeat(100)).status()
+      }
+
+      wait(5s)
+      writer().call(method, path, "").status()
+    })
+
+    expect statuses[0] == refusal and statuses[1] < 300
+    expect writer().get("{issue}/assets").int_at("assets.size") == 0
+  })
+}
+
+// Makes a team, and an issue at each stage.
+fn set_up_team(name: Str) -> Customer {
+  (carl, sender) = (contributor("{name} carl"), mailer())
+  for stage in 0..3 {
+    issue = new_issue(limit_bytes: 1000, title: "{name} week {stage}")
+    _ = give_score(new_version(carl, issue, "{name}-map", name.repeat(1000)), 2)
+    if stage >= 1 { _ = writer().post("{issue}/approval", "") }
+    if stage == 2 {
+      _ = anonymous().get(link_path(sender.post("{issue}/send", "")))
+    }
+  }
+
+  (leaver, key) = with_new_key("{name} leaver", "contributor")
+  draft = new_issue(title: "{name} draft")
+  _ = leaver.get(new_version(leaver, draft, "{name}-menu", name))
+  Customer {
+    people: [writer(), carl, sender],
+    refused: [
+      (carl, "/keys/*"),
+      (carl, "/outbox"),
+      (carl, "POST /issues"),
+      (carl, "PATCH DELETE /issues/:id"),
+      (carl, "/issues/:id/* except /issues/:id /issues/:id/assets/*"),
+      (carl, "PATCH DELETE /issues/:id/assets/:name"),
+      (carl, "/issues/:id/assets/:name/versions/:version_id/score"),
+      (
+        sender,
+        "/* except /outbox /issues/:id/send /issues/:id/manifest /issues/:id/files/* /files/* /healthz",
+      ),
+    ],
+    leavers: [(leaver, writer().new_request("DELETE", key, ""))],
+  }
+}
+
+// One server is for one newsletter, so everything is shared, and only the roles are tested.
+test "each role is refused the routes that aren't for it" {
+  set_time_limit(5m)
+  access_test.run(with_server, set_up_team, [:shared("/*")])
+}
+
+test "no sequence of requests breaks a rule or gets a 500" (seed: request_search.Seed) {
+  request_search.run(with_server, seed, set_up_team)
+}
