@@ -11,8 +11,12 @@ import ./plan { Manifest, Refusal }
 import ./state { Asset, database, Issue }
 
 pub fn add_routes(edit router: http.Router<Text>) {
-  router.read("GET /issues/:id/plan", preview)
-  router.write("POST /issues/:id/approval", approve)
+  // Planning the largest issue takes about a second.
+  router.with(http.Options { cpu: 10s }, group => {
+    group.read("GET /issues/:id/plan", preview)
+    group.write("POST /issues/:id/approval", approve)
+  })
+
   router.write("DELETE /issues/:id/approval", reopen)
 }
 

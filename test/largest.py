@@ -1,0 +1,54 @@
+#!/usr/bin/env python3
+"""Runs the largest issue and the largest file that the limits allow through the built service."""
+import hashlib
+import sys
+import time
+from concurrent.futures import ThreadPoolExecutor
+
+sys.dont_write_bytecode = True
+from service import URL, add_version, call, fetch, new_issue, start
+
+ASSETS, VERSIONS, FILE_BYTES = 100, 16, 256 << 20
+
+
+def fill_asset(issue, number):
+    # Each step up costs ten more lines of base64, which is 780 bytes, and earns one more point.
+    for step in range(VERSIONS):
+        add_version(issue, f"{number:0123}", bytes(570 * (step + 1)), 985 + step)
+
+
+def plan_largest_issue():
+    issue = new_issue(1 << 40, 0)
+    with ThreadPoolExecutor(8) as pool:
+        list(pool.map(lambda number: fill_asset(issue, number), range(ASSETS)))
+    assert len(call("GET", f"{issue}/assets")["assets"]) == ASSETS
+
+    began = time.monotonic()
+    roomy = call("GET", f"{issue}/plan")
+    print(f"the largest plan took {time.monotonic() - began:.2f} s")
+    assert roomy["total_score"] == 1000 * ASSETS
+
+    call("PATCH", issue, {"limit_bytes": roomy["message_bytes"] - 780 * 10 - 1})
+    with ThreadPoolExecutor(8) as pool:
+        plans = list(pool.map(lambda _: call("GET", f"{issue}/plan"), range(8)))
+    assert all(plan["total_score"] == 1000 * ASSETS - 11 for plan in plans)
+
+    assert call("POST", f"{issue}/approval") == plans[0] == call("POST", f"{issue}/send")
+    assert call("POST", f"{issue}/cleanup")["versions_removed"] == ASSETS * (VERSIONS - 1)
+
+
+def link_largest_file():
+    issue, contents = new_issue(25_000_000, 0), bytes(range(256)) * (FILE_BYTES // 256)
+    add_version(issue, "film", contents, 1)
+    call("POST", f"{issue}/approval")
+    [link] = call("POST", f"{issue}/send")["links"]
+    assert link["sha256"] == hashlib.sha256(contents).hexdigest()
+    assert fetch("GET", link["url"].removeprefix(URL), token=None) == contents
+
+
+server = start()
+try:
+    plan_largest_issue()
+    link_largest_file()
+finally:
+    server.kill()

@@ -1,0 +1,70 @@
+#!/usr/bin/env python3
+"""Acts as a sending program, and checks the mail with Python's own encoder and parser."""
+import base64
+import email
+import email.policy
+import random
+import sys
+
+sys.dont_write_bytecode = True
+from service import URL, add_version, call, fetch, new_issue, start
+
+LIMIT, RESERVED = 5_000_000, 2_000
+
+
+def build_mail(manifest, token):
+    boundary = manifest["boundary"]
+    own_part = (
+        "From: news@example.com\r\nTo: reader@example.com\r\nMIME-Version: 1.0\r\n"
+        f'Content-Type: multipart/mixed; boundary="{boundary}"\r\n\r\n'
+        f"--{boundary}\r\nContent-Type: text/plain\r\n\r\nDear reader,\r\n"
+    ).encode()
+    assert len(own_part) <= manifest["reserved_bytes"]
+
+    rest = (manifest["links_head"] + "".join(link["line"] for link in manifest["links"])).encode()
+    for attachment in manifest["attachments"]:
+        path = f"/issues/{manifest['id']}/files/{attachment['version_id']}"
+        encoded = base64.encodebytes(fetch("GET", path, token=token)).replace(b"\n", b"\r\n")
+        rest += attachment["head"].encode() + encoded
+    rest += manifest["closing"].encode()
+
+    assert manifest["reserved_bytes"] + len(rest) == manifest["message_bytes"] <= LIMIT
+    return own_part + rest
+
+
+server = start()
+try:
+    issue, files = new_issue(LIMIT, RESERVED), {}
+    for asset, size, score in [
+        ("form", 400_001, 1),
+        ("photo", 900_002, 40),
+        ("photo", 3_500_000, 90),  # This only fits beside the form if encoding is ignored.
+        ("talk", 6_000_000, 70),
+    ]:
+        files[asset, score] = random.Random(size).randbytes(size)
+        add_version(issue, asset, files[asset, score], score)
+    call("PATCH", f"{issue}/assets/form", {"must_attach": True})
+    call("POST", f"{issue}/approval")
+
+    token = call("POST", "/keys", {"name": "mailer", "role": "sender"})["token"]
+    [waiting] = call("GET", "/outbox", token=token)["issues"]
+    manifest = call("POST", f"/issues/{waiting['id']}/send", token=token)
+    mail = email.message_from_bytes(build_mail(manifest, token), policy=email.policy.SMTP)
+
+    assert not any(part.defects for part in mail.walk())
+    _, links, *attached = mail.iter_parts()
+    assert [(part.get_filename(), part.get_content()) for part in attached] == [
+        ("form.jpg", files["form", 1]),
+        ("photo.jpg", files["photo", 40]),
+    ]
+
+    assert call("POST", f"{issue}/cleanup")["bytes_freed"] == 3_500_000
+    server.kill()
+    server.wait()
+    server = start()
+    url = links.get_content().removeprefix("talk: ")
+    assert fetch("GET", url.removeprefix(URL), token=None) == files["talk", 70]
+    server.terminate()
+    assert server.wait() == 0
+finally:
+    server.kill()

@@ -1,0 +1,42 @@
+"""Starts the built service and calls it, for the scripts beside this file."""
+import json
+import os
+import subprocess
+import urllib.request
+
+URL = os.environ["URL"]
+WRITER = "the-writers-long-secret-token"
+
+
+def start():
+    settings = dict(os.environ, WRITER_TOKENS=f"wendy:{WRITER}", PUBLIC_URL=URL)
+    server = subprocess.Popen(
+        [os.environ["PROGRAM"]], env=settings, stdout=subprocess.PIPE, stderr=open("log", "a")
+    )
+    assert server.stdout.readline(), open("log").read()
+    return server
+
+
+def fetch(method, path, body=None, content_type="application/json", token=WRITER):
+    headers = {"Content-Type": content_type}
+    if token:
+        headers["Authorization"] = f"Bearer {token}"
+    request = urllib.request.Request(URL + path, body, headers, method=method)
+    with urllib.request.urlopen(request, timeout=60) as reply:
+        return reply.read()
+
+
+def call(method, path, value=None, token=WRITER):
+    body = None if value is None else json.dumps(value).encode()
+    return json.loads(fetch(method, path, body, token=token))
+
+
+def new_issue(limit_bytes, reserved_bytes):
+    form = {"title": "Week 1", "limit_bytes": limit_bytes, "reserved_bytes": reserved_bytes}
+    return "/issues/" + call("POST", "/issues", form)["id"]
+
+
+def add_version(issue, asset, contents, score):
+    versions = f"{issue}/assets/{asset}/versions"
+    reply = fetch("POST", f"{versions}?file_name={asset}.jpg", contents, "image/jpeg")
+    call("PUT", f"{versions}/{json.loads(reply)['id']}/score", {"score": score})
