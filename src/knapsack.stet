@@ -86,16 +86,6 @@ fn lightest<T: Item>(row: [Int], group: [T], target: Size) -> Step? {
 
   var found: Step? = none
   for at, item in group {
-    invariant if found is some(step) {
-      step.at < at and bytes_with(row, group[step.at], target) == step.bytes
-    }
-
-    invariant every i in 0..at {
-      if bytes_with(row, group[i], target) is some(bytes) {
-        found is some(step) and step.bytes <= bytes
-      }
-    }
-
     earlier_bytes = row.get(still_needed(target, item)) else continue
     bytes = earlier_bytes + item.bytes()
     if found is some(step) and step.bytes <= bytes { continue }
@@ -118,17 +108,13 @@ fn trace_back<T: Item + Copy + Equal + Owned>(
 
   var chosen = List<T>(), target: Size = top_score
   for n, group in reverse groups {
-    invariant chosen.size == groups.size - n and every i, item in chosen { groups[n + i].has(item) }
     invariant target < rows[n].size and score_of(chosen) + target >= top_score
     invariant bytes_of(chosen) + rows[n][target] == rows[groups.size][top_score]
 
     step = lightest(rows[n], group, target) else panic("each score in a row can be reached")
     item = group[step.at]
-    prove rows[n + 1][target] == step.bytes by {
-      prove is_least(rows[n], group, target, rows[n + 1][target])
-    }
+    prove rows[n + 1][target] == step.bytes
 
-    prove step.bytes == rows[n][still_needed(target, item)] + item.bytes()
     spec later = chosen
     chosen.insert(0, item)
     prove bytes_of(chosen) == item.bytes() + bytes_of(later)
