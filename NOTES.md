@@ -19,3 +19,22 @@ The spec is a short brief, so these were decided without the owner.
    always attached.
 4. A link in a sent issue gives the same file forever. Nothing changes it or cleans it away.
 5. Only what the writer scored and approved goes out, and readers can't fetch anything else.
+
+## Other rules
+- Of the selections with the highest score, the smallest message is chosen.
+- A link is to the asset's highest-scored version, and on a tie, to the largest of those.
+- A version's file is never replaced. A new upload is a new version, with no score.
+- An asset is made by its first upload, and goes when its last version does, unless it's marked
+  `must_attach`.
+- Links and attachments are each in the order of their assets' names.
+- Assets' and files' names go into mail as they are. So they're 1 to 127 ASCII letters, digits, dots,
+  hyphens and underscores, and begin with a letter or a digit.
+- An empty file is refused. So is a form, multipart or message content type, with 415.
+- An issue may have 100 assets of 16 versions each, and 8 GiB of files. A file may have 256 MiB. The
+  first two limits and the range of scores are what keep the exact solver quick.
+- Contributors can see every issue's assets and scores.
+- A link gives 404 until its issue is sent, and nobody can withdraw it afterward.
+- A download of HTML or a script is labeled as plain text, so that it can't run as part of this site.
+- An approved manifest keeps its links' addresses, even if `PUBLIC_URL` changes.
+- An approval gets 409 `changed` if the issue is edited while it's being planned.
+- Nothing is cleaned away until a writer asks. A sent issue's attachments are kept forever too.
