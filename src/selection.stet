@@ -8,12 +8,25 @@ pub type Delivery = attachment | link(url: Text)
 // One way to send an asset. `text` is an attachment's head, or a link's line.
 pub data Entry { asset: Text, version: Version, delivery: Delivery, score: Score, text: Text }
 
-pub fn Entry.is_link(self) -> Bool { @delivery is :link(_) }
+pub fn Entry.is_link(self) -> Bool {
+  claim result == (@delivery is not :attachment)
+
+  @delivery is :link(_)
+}
 
 pub Entry is knapsack.Item {
-  fn score(self) -> Size { @score }
+  fn score(self) -> Size {
+    claim result == @score
+
+    @score
+  }
 
   fn bytes(self) -> Size {
+    claim result == match @delivery {
+      :link(_) => @text.size
+      :attachment => @text.size + mail.size_line_by_line(@version.file.blob.size)
+    }
+
     if @is_link() { @text.size } else { @text.size + mail.encoded_size(@version.file.blob.size) }
   }
 }
@@ -43,6 +56,12 @@ pub fn total_score(entries: [Entry]) -> Int {
   entries.sum(it => it.score())
 }
 
+// The chosen entries score more than the others, or score the same in a message that's no larger.
+pub spec fn is_as_good(frame: Frame, chosen: [Entry], other: [Entry]) -> Bool {
+  score_of(chosen) > score_of(other)
+    or (score_of(chosen) == score_of(other) and size_of(frame, chosen) <= size_of(frame, other))
+}
+
 // Takes one entry from each asset's options, or returns none if no selection fits.
 pub fn choose(options: [List<Entry>], frame: Frame, limit_bytes: Size) -> List<Entry>? {
   claim if result is some(chosen) {
@@ -51,7 +70,7 @@ pub fn choose(options: [List<Entry>], frame: Frame, limit_bytes: Size) -> List<E
 
   claim every other: List<Entry> {
     if is_selection(options, other) and size_of(frame, other) <= limit_bytes {
-      result is some(chosen) and score_of(other) <= score_of(chosen)
+      result is some(chosen) and is_as_good(frame, chosen, other)
     }
   }
 
@@ -77,13 +96,38 @@ fn is_better(frame: Frame, a: [Entry], b: [Entry]) -> Bool {
 
 // The lowest limit that some selection would fit, if each asset has an option.
 pub fn smallest_message(options: [List<Entry>], frame: Frame) -> Int? {
-  [lightest_message(options, frame), lightest_message(attachments_only(options), frame)]
-    .filter_map(it => it)
-    .min()
+  claim if result is some(bytes) {
+    any entries: List<Entry> {
+      is_selection(options, entries) and size_of(frame, entries) == bytes
+    }
+  }
+
+  claim every other: List<Entry> {
+    if is_selection(options, other) { result is some(bytes) and bytes <= size_of(frame, other) }
+  }
+
+  with_links = try lightest(options)
+  without_links = lightest(attachments_only(options)) else return frame.message_bytes(with_links)
+  min(frame.message_bytes(with_links), frame.message_bytes(without_links))
 }
 
-fn lightest_message(options: [List<Entry>], frame: Frame) -> Int? {
+fn lightest(options: [List<Entry>]) -> List<Entry>? {
+  claim if result is some(entries) { is_selection(options, entries) }
+  claim every other: List<Entry> {
+    if is_selection(options, other) {
+      result is some(entries) and bytes_of(entries) <= bytes_of(other)
+    }
+  }
+
   var entries = List<Entry>()
-  for choices in options { entries.push(try choices.min_by(it => it.bytes())) }
-  frame.message_bytes(entries)
+  for n, choices in options {
+    invariant is_selection(options[..n], entries)
+    invariant every other: List<Entry> {
+      if is_selection(options, other) { bytes_of(entries) <= bytes_of(other[..n]) }
+    }
+
+    entries.push(try choices.min_by(it => it.bytes()))
+  }
+
+  entries
 }
