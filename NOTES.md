@@ -22,7 +22,8 @@ The spec is a short brief, so these were decided without the owner.
 
 ## Other rules
 - Of the selections with the highest score, the smallest message is chosen.
-- A link is to the asset's highest-scored version, and on a tie, to the largest of those.
+- A link is to the asset's highest-scored version, and on a tie, to the largest of those. If that's
+  a tie too, it's to the first that was uploaded.
 - A version's file is never replaced. A new upload is a new version, with no score.
 - An asset is made by its first upload, and goes when its last version does, unless it's marked
   `must_attach`.

@@ -41,14 +41,36 @@ proof fn lines_add_up(file_bytes: Int) {
 pub fn boundary(issue_id: Str) -> Text { "=_{issue_id}" }
 
 pub fn attachment_head(boundary: Str, media_type: MediaType, file_name: Name) -> Text {
+  claim is_attachment_head(result, boundary, media_type, file_name)
+
   part_head(boundary, media_type, "base64", "attachment; filename=\"{file_name}\"")
+}
+
+pub spec fn is_attachment_head(text: [u8], boundary: [u8], media_type: [u8], name: [u8]) -> Bool {
+  text
+    == "--".bytes
+      + boundary
+      + "\r\nContent-Type: ".bytes
+      + media_type
+      + "\r\nContent-Transfer-Encoding: base64".bytes
+      + "\r\nContent-Disposition: attachment; filename=\"".bytes
+      + name
+      + "\"\r\n\r\n".bytes
 }
 
 pub fn links_head(boundary: Str) -> Text {
   part_head(boundary, "text/plain; charset=us-ascii", "7bit", "inline")
 }
 
-pub fn link_line(asset: Str, url: Str) -> Text { "{asset}: {url}\r\n" }
+pub fn link_line(asset: Str, url: Str) -> Text {
+  claim is_link_line(result, asset, url)
+
+  "{asset}: {url}\r\n"
+}
+
+pub spec fn is_link_line(text: [u8], asset: [u8], url: [u8]) -> Bool {
+  text == asset + ": ".bytes + url + "\r\n".bytes
+}
 
 pub fn closing(boundary: Str) -> Text { "--{boundary}--\r\n" }
 

@@ -1,7 +1,7 @@
 // Turns an issue's assets into a manifest.
-import ./knapsack { is_selection, score_of }
+import ./knapsack { is_selection }
 import ./mail
-import ./selection { Entry, Frame, size_of }
+import ./selection { Entry, Frame, is_as_good, size_of }
 import ./state { Asset, Issue, Score, Version }
 
 // How an issue's mail is put together. It has one entry for each asset.
@@ -18,20 +18,30 @@ pub data Context { boundary: Text, links_url: Text }
 
 pub fn plan(issue: Issue, assets: [(Text, Asset)], context: Context) -> Manifest {
   claim if succeeds {
-    result.frame == frame_for(issue, context)
+    result.boundary == context.boundary
+      and result.frame == frame_for(issue, context)
+      and covers(assets, result.entries, context)
       and size_of(result.frame, result.entries) <= issue.limit_bytes
   }
 
-  claim if succeeds {
-    result.entries.size == assets.size
-      and every i in 0..assets.size { is_allowed(assets[i].0, assets[i].1, result.entries[i]) }
+  claim every other: List<Entry> {
+    if covers(assets, other, context)
+        and size_of(frame_for(issue, context), other) <= issue.limit_bytes {
+      succeeds and is_as_good(result.frame, result.entries, other)
+    }
   }
 
-  claim every other: List<Entry> {
-    if is_selection(all_options(assets, context), other)
-        and size_of(frame_for(issue, context), other) <= issue.limit_bytes {
-      succeeds and score_of(other) <= score_of(result.entries)
-    }
+  claim if fails Refusal.unscored(name) {
+    any (asset_name, asset) in assets { asset_name == name and not is_scored(asset) }
+  }
+
+  claim if fails Refusal.too_large(bytes) {
+    (any entries: List<Entry> {
+      covers(assets, entries, context) and size_of(frame_for(issue, context), entries) == bytes
+    })
+      and every other: List<Entry> {
+        if covers(assets, other, context) { bytes <= size_of(frame_for(issue, context), other) }
+      }
   }
 
   options = all_options(assets, context)
@@ -57,31 +67,64 @@ fn frame_for(issue: Issue, context: Context) -> Frame {
 }
 
 fn all_options(assets: [(Text, Asset)], context: Context) -> List<List<Entry>> {
+  claim result.size == assets.size
+  claim every i, options in result { options.is_empty() == not is_scored(assets[i].1) }
+  claim every entries: List<Entry> {
+    is_selection(result, entries) == covers(assets, entries, context)
+  }
+
   assets.map(((name, asset)) => options_for(name, asset, context))
 }
 
+// There's one entry for each asset, in the same order.
+spec fn covers(assets: [(Text, Asset)], entries: [Entry], context: Context) -> Bool {
+  entries.size == assets.size
+    and every i in 0..assets.size { is_allowed(assets[i].0, assets[i].1, entries[i], context) }
+}
+
 // The entry is for a scored version of this asset, and is only a link if the writer allows that.
-spec fn is_allowed(name: Str, asset: Asset, entry: Entry) -> Bool {
+// Its text and its address are that version's.
+spec fn is_allowed(name: Str, asset: Asset, entry: Entry, context: Context) -> Bool {
+  version = entry.version
   entry.asset == name
-    and asset.versions.has(entry.version)
-    and entry.version.score is some(score)
-    and if entry.is_link() {
-      not asset.must_attach and entry.score == 0
-    } else {
-      entry.score == score
+    and asset.versions.has(version)
+    and version.score is some(score)
+    and match entry.delivery {
+      :attachment => entry.score == score
+        and mail.is_attachment_head(
+          entry.text, context.boundary, version.media_type, version.file_name,
+        )
+      :link(url) => not asset.must_attach
+        and entry.score == 0
+        and is_the_one_to_link(asset.versions, version)
+        and url.bytes == context.links_url.bytes + version.id.bytes
+        and mail.is_link_line(entry.text, name, url)
     }
 }
 
-// Lists every way that the asset may go out. Its links would all be the same length, so only the
-// one to its best version is listed.
-fn options_for(name: Str, asset: Asset, context: Context) -> List<Entry> {
-  claim every entry in result { is_allowed(name, asset, entry) }
-  claim every version in asset.versions {
-    if version.score is not none {
-      (any entry in result { entry.version == version and not entry.is_link() })
-        and (asset.must_attach or any entry in result { entry.is_link() })
-    }
+// It has the highest score. On a tie it's the largest of those, and then the first to be uploaded.
+spec fn is_the_one_to_link(versions: [Version], version: Version) -> Bool {
+  any at in 0..versions.size {
+    versions[at] == version
+      and (every earlier in 0..at { outranks(version, versions[earlier]) })
+      and every other in versions { not outranks(other, version) }
   }
+}
+
+spec fn outranks(a: Version, b: Version) -> Bool {
+  score = a.score else return false
+  other_score = b.score else return true
+  score > other_score or (score == other_score and a.file.blob.size > b.file.blob.size)
+}
+
+// Lists every way that the asset may go out.
+fn options_for(name: Str, asset: Asset, context: Context) -> List<Entry> {
+  claim every entry in result { is_allowed(name, asset, entry, context) }
+  claim every entry: Entry {
+    if is_allowed(name, asset, entry, context) { result.has(entry) }
+  }
+
+  claim result.is_empty() == not is_scored(asset)
 
   scored = asset.versions.filter(version => version.score is not none)
   var entries = scored.map(version => as_attachment(name, version, context))
@@ -91,6 +134,10 @@ fn options_for(name: Str, asset: Asset, context: Context) -> List<Entry> {
   }
 
   entries
+}
+
+spec fn is_scored(asset: Asset) -> Bool {
+  any version in asset.versions { version.score is not none }
 }
 
 fn given_score(version: Version) -> Score { version.score else panic("the version is scored") }

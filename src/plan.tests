@@ -53,6 +53,16 @@ test "on a tie, the smaller version is attached and the larger is linked" {
   expect summary(100_000, [("map", tied)]) == "a" and summary(1000, [("map", tied)]) == "/c"
 }
 
+test "a link is to the highest score whatever its size, and to the first of two that are alike" {
+  versions = [
+    sized("big", 5700, 4),
+    sized("b", 2000, 5),
+    sized("a", 2000, 5),
+    sized("new", 9000, none),
+  ]
+  expect summary(1000, [("map", Asset { versions })]) == "/b"
+}
+
 test "an issue with no assets needs only its reserve and its closing" {
   expect summary(107, []) == ""
   expect summary(each(0, 106), []) fails :too_large(107)
