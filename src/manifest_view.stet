@@ -1,9 +1,12 @@
 // A manifest as the writer previews it, and as the sending program gets it.
 import json { Json }
+import ./knapsack { bytes_of, score_of }
 import ./mail
 import ./plan { Manifest }
-import ./selection { Entry }
+import ./selection { Entry, size_of }
 import ./state { Issue }
+
+part proofs/manifest_view
 
 pub data ManifestView is Json {
   id: Text,
@@ -32,20 +35,64 @@ pub data AttachmentView {
 }
 
 pub fn view(id: Str, issue: Issue, manifest: Manifest) -> ManifestView {
+  claim result.message_bytes == size_of(manifest.frame, manifest.entries)
+  claim result.message_bytes == result.size_when_built()
+  claim result.total_score == score_of(manifest.entries)
+  claim shows_links(result.links, manifest.entries.filter(it => it.is_link()))
+  claim shows_attachments(result.attachments, manifest.entries.filter(it => not it.is_link()))
+
   Manifest { boundary, frame, entries } = manifest
   links = entries.filter_map(view_link)
+  attachments = entries.filter_map(view_attachment)
+  prove shows_links(links, entries.filter(it => it.is_link()))
+  prove shows_attachments(attachments, entries.filter(it => not it.is_link()))
+  message_bytes = frame.message_bytes(entries)
+  proof parts_add_up(entries, links, attachments)
   ManifestView {
     id,
     title: issue.title,
     limit_bytes: issue.limit_bytes,
     reserved_bytes: frame.reserved_bytes,
-    message_bytes: frame.message_bytes(entries),
+    message_bytes,
     total_score: selection.total_score(entries),
     boundary,
     links_head: if links.is_empty() { "" } else { frame.links_head },
     links,
-    attachments: entries.filter_map(view_attachment),
+    attachments,
     closing: frame.closing,
+  }
+}
+
+// The reserve, and all that README.md has the sending program put after its own part.
+spec fn ManifestView.size_when_built(self) -> Int {
+  @reserved_bytes
+    + @links_head.size
+    + @links.sum(it => it.line.size)
+    + @attachments.sum(it => it.size_when_built())
+    + @closing.size
+}
+
+spec fn AttachmentView.size_when_built(self) -> Int { @head.size + mail.size_line_by_line(@bytes) }
+
+spec fn shows_links(links: [LinkView], entries: [Entry]) -> Bool {
+  links.size == entries.size and every i, link in links {
+    entry = entries[i]
+    link.asset == entry.asset
+      and link.version_id == entry.version.id
+      and link.line == entry.text
+      and entry.delivery is :link(url)
+      and link.url == url
+  }
+}
+
+spec fn shows_attachments(attachments: [AttachmentView], entries: [Entry]) -> Bool {
+  attachments.size == entries.size and every i, attachment in attachments {
+    entry = entries[i]
+    attachment.asset == entry.asset
+      and attachment.version_id == entry.version.id
+      and attachment.head == entry.text
+      and attachment.bytes == entry.version.file.blob.size
+      and attachment.encoded_bytes == mail.size_line_by_line(attachment.bytes)
   }
 }
 
