@@ -4,10 +4,9 @@ import settings
 import server/http { Request, Response }
 import server/verbs { Verbs }
 import ./access { Writer }
-import ./links
-import ./mail
 import ./manifest_view { ManifestView }
-import ./plan { Manifest, Refusal }
+import ./plan { Refusal }
+import ./planned { Planned }
 import ./state { Asset, database, Issue }
 
 pub fn add_routes(edit router: http.Router<Text>) {
@@ -37,21 +36,28 @@ pub fn public_url_from_env() -> PublicUrl {
 
 fn preview(_: Writer, request: Request, id: Str) -> ManifestView {
   (issue, assets) = database.read(request, state => (state.issue(id), state.assets_of(id)))
-  manifest_view.view(id, issue, manifest_for(request, id, issue, assets))
+  manifest = issue.manifest() else plan_draft(request, id, issue, assets).manifest
+  manifest_view.view(id, issue, manifest)
 }
 
 fn approve(writer: Writer, request: Request, id: Str) -> Response {
   (issue, assets) = database.read(request, state => (state.issue(id), state.assets_of(id)))
 
   // Solving inside the change would hold up every other write.
-  manifest = manifest_for(request, id, issue, assets)
+  proposal: Planned? = if issue.stage is :draft {
+    plan_draft(request, id, issue, assets)
+  } else {
+    none
+  }
+
   database.write(request, writer.caller, (state, _) => {
-    if state.draft(id) != issue or state.assets_of(id) != assets {
-      fail error.conflict("the issue changed while it was being planned", code: "changed")
+    draft = state.draft(id)
+    if proposal is some(it) and it.is_for(id, draft, state.assets_of(id)) {
+      state.issues.put(id, Issue { ..draft, stage: :approved(it.manifest) })
+      return http.json_of(200, manifest_view.view(id, draft, it.manifest))
     }
 
-    state.issues.put(id, Issue { ..issue, stage: :approved(manifest) })
-    http.json_of(200, manifest_view.view(id, issue, manifest))
+    fail error.conflict("the issue changed while it was being planned", code: "changed")
   })
 }
 
@@ -63,17 +69,11 @@ fn reopen(writer: Writer, request: Request, id: Str) -> Response {
   })
 }
 
-// Only a draft is planned afresh.
-fn manifest_for(request: Request, id: Str, issue: Issue, assets: [(Text, Asset)]) -> Manifest {
-  if issue.manifest() is some(saved) { return saved }
-
+fn plan_draft(request: Request, id: Str, issue: Issue, assets: [(Text, Asset)]) -> Planned {
   public_url = settings.Given<PublicUrl>.get()
-  context = plan.Context {
-    boundary: mail.boundary(id),
-    links_url: links.url_prefix(public_url.text, id),
-  }
-
-  request.compute(() => plan.plan(issue, assets, context) catch refusal { fail to_error(refusal) })
+  request.compute(() => Planned(id, issue, assets, public_url.text) catch refusal {
+    fail to_error(refusal)
+  })
 }
 
 fn to_error(refusal: Refusal) -> error.Error {

@@ -6,6 +6,7 @@ import server/http { Created, Reply, Request, Response }
 import server/verbs { Verbs }
 import ./access { Contributor, Writer }
 import ./names { MediaType, Name }
+import ./plan { Manifest }
 import ./state { Asset, database, max_assets, max_versions, Score, State, Version }
 
 const max_file_bytes = 256 << 20
@@ -77,6 +78,7 @@ fn upload(
       id  // The quota is the issue's, so files that are kept forever never block a contributor.
     },
     (state, tx, file) => {
+      _ = state.draft(id)  // The check above has just run again, but a proof can't see that.
       if file.blob.size == 0 { fail error.bad_request("the file is empty") }
       version = Version {
         id: tx.new_id(),
@@ -214,20 +216,21 @@ fn clean_up(writer: Writer, request: Request, id: Str) -> Response {
   database.write(request, writer.caller, (state, _) => {
     manifest = state.sent_manifest(id)
     var unused = List<Version>()
-    for (name, asset) in state.assets_of(id) {
-      var used = List<Version>()
-      for version in asset.versions {
-        if manifest.entry_for(version.id) is none {
-          unused.push(version)
-        } else {
-          used.push(version)
-        }
-      }
-
-      state.assets.put((id, name), Asset { ..asset, versions: used })
+    for key in state.assets.keys_in(:under(id)) {
+      asset = state.assets.get(key) else panic("the key was just listed")
+      unused.append(asset.versions.filter(version => manifest.entry_for(version.id) is none))
+      state.assets.put(key, without_unused(asset, manifest))
     }
 
     bytes_freed = unused.sum(version => version.file.blob.size)
     http.json_of(200, Cleaned { versions_removed: unused.size, bytes_freed })
   })
+}
+
+fn without_unused(asset: Asset, manifest: Manifest) -> Asset {
+  claim every entry in manifest.entries {
+    if asset.versions.has(entry.version) { result.versions.has(entry.version) }
+  }
+
+  Asset { ..asset, versions: asset.versions.filter(it => manifest.entry_for(it.id) is not none) }
 }

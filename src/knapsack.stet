@@ -8,7 +8,7 @@ part proofs/knapsack
 
 pub trait Item {
   score(self) -> Size
-  bytes(self) -> Size
+  bytes(self) -> Int
 }
 
 pub spec fn is_selection<T: Item + Equal>(groups: [List<T>], chosen: [T]) -> Bool {

@@ -2,7 +2,7 @@ data Thing { points: u8, weight: u8 }
 
 Thing is Item {
   fn score(self) -> Size { @points }
-  fn bytes(self) -> Size { @weight }
+  fn bytes(self) -> Int { @weight }
 }
 
 fn things(pairs: [(u8, u8)]) -> List<Thing> {

@@ -12,7 +12,7 @@ import ./names { MediaType, Name }
 const bytes_per_line = 57
 
 // The size of a file in base64, with CR LF after each line, including the last.
-pub fn encoded_size(file_bytes: Size) -> Size {
+pub fn encoded_size(file_bytes: Size) -> Int {
   claim result == size_line_by_line(file_bytes)
 
   proof lines_add_up(file_bytes)

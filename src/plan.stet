@@ -77,7 +77,7 @@ fn all_options(assets: [(Text, Asset)], context: Context) -> List<List<Entry>> {
 }
 
 // There's one entry for each asset, in the same order.
-spec fn covers(assets: [(Text, Asset)], entries: [Entry], context: Context) -> Bool {
+pub spec fn covers(assets: [(Text, Asset)], entries: [Entry], context: Context) -> Bool {
   entries.size == assets.size
     and every i in 0..assets.size { is_allowed(assets[i].0, assets[i].1, entries[i], context) }
 }

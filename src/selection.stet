@@ -21,7 +21,7 @@ pub Entry is knapsack.Item {
     @score
   }
 
-  fn bytes(self) -> Size {
+  fn bytes(self) -> Int {
     claim result == match @delivery {
       :link(_) => @text.size
       :attachment => @text.size + mail.size_line_by_line(@version.file.blob.size)

@@ -5,6 +5,7 @@ import server/saved_state { Tx }
 import server/store
 import ./names { MediaType, Name }
 import ./plan { Manifest }
+import ./planned { Planned }
 
 pub const max_assets = 100
 pub const max_versions = 16
@@ -132,7 +133,10 @@ pub fn State.asset(self, issue_id: Str, name: Str) -> Asset {
 
 // In the order of their names.
 pub fn State.assets_of(self, issue_id: Str) -> List<(Text, Asset)> {
-  @assets.all().under(issue_id).map(row => (row.key().1, row.value()))
+  claim @has_just_these_assets(issue_id, result)
+
+  @assets.keys_in(:under(issue_id))
+    .map(key => (key.1, @assets.get(key) else panic("the key was just listed")))
 }
 
 pub State is saved_state.Stored {
@@ -153,10 +157,10 @@ pub State is saved_state.Stored {
     kept_is_final = tx.keeps_rule("a sent issue is never changed or removed", is_final)
     proved require kept_is_final
 
-    as_approved = issues.all_changes(before.issues, (_, earlier, later) => match later?.stage {
-      some(:sent(manifest, _)) =>
-        earlier?.stage is some(:approved(approved)) and approved == manifest
-      else => true
+    as_approved = issues.all_changes(before.issues, (_, earlier, later) => {
+      issue = later else return true
+      :sent(manifest, _) = issue.stage else return true
+      earlier == Issue { ..issue, stage: :approved(manifest) }
     })
 
     kept_as_approved = tx.keeps_rule("what's sent is what was approved", as_approved)
@@ -165,10 +169,79 @@ pub State is saved_state.Stored {
     fits = issues.all_changes(before.issues, (_, _, new) => new?.fits_its_limit() != false)
     tx.guard_rule("a manifest fits its issue's limit", fits)
 
+    is_current = issues.all_changes(before.issues, (id, _, later) => match later?.stage {
+      some(:approved(manifest)) => has_each_once(manifest, after.assets_of(id))
+      else => true
+    })
+
+    kept_is_current = tx.keeps_rule("an approved manifest has each asset once", is_current)
+    proved require kept_is_current
+
     is_frozen = assets.all_changes(before.assets, ((id, _), _, _) => {
       issues.get(id)?.stage is not some(:approved(_))
     })
 
-    tx.guard_rule("an approved issue's assets don't change", is_frozen)
+    kept_is_frozen = tx.keeps_rule("an approved issue's assets don't change", is_frozen)
+    proved require kept_is_frozen
+
+    keeps_used = assets.all_changes(before.assets, ((id, _), earlier, later) => {
+      match issues.get(id)?.stage {
+        some(:sent(manifest, _)) => manifest.entries.all(entry => {
+          not holds(earlier, entry.version) or holds(later, entry.version)
+        })
+        else => true
+      }
+    })
+
+    kept_keeps_used =
+      tx.keeps_rule("a sent issue's assets keep the versions that it used", keeps_used)
+    proved require kept_keeps_used
+
+    // This never runs, since it would take solving the issue again.
+    if not tx.skips_proof {
+      proved require every id: Text {
+        if issues.row(id) is some(issue) and issue.stage is :approved(_) {
+          before.issues.row(id) == some(issue) or after.has_best_manifest(id, issue)
+        }
+      }
+    }
   }
+}
+
+// Its manifest was planned from it and its present assets, so all of Planned's claims hold.
+spec fn State.has_best_manifest(self, id: Str, issue: Issue) -> Bool {
+  any it: Planned {
+    it.id == id
+      and issue.stage is :approved(manifest)
+      and manifest == it.manifest
+      and issue.limit_bytes == it.issue.limit_bytes
+      and issue.reserved_bytes == it.issue.reserved_bytes
+      and @has_just_these_assets(id, it.assets)
+  }
+}
+
+spec fn State.has_just_these_assets(self, issue_id: Str, assets: [(Text, Asset)]) -> Bool {
+  (every (name, asset) in assets { @assets.row((issue_id, name)) == some(asset) })
+    and (every name: Text {
+      if @assets.row((issue_id, name)) is some(asset) { assets.has((name, asset)) }
+    })
+    and every i in 1..assets.size { assets[i - 1].0 < assets[i].0 }
+}
+
+fn holds(asset: Asset?, version: Version) -> Bool { asset is some(it) and it.versions.has(version) }
+
+// Each asset is there as one of its versions as they're scored now, and attached if it's marked.
+fn has_each_once(manifest: Manifest, assets: [(Text, Asset)]) -> Bool {
+  if manifest.entries.size != assets.size { return false }
+  for i, (name, asset) in assets {
+    entry = manifest.entries[i]
+    if not (entry.asset == name
+        and asset.versions.has(entry.version)
+        and entry.version.score is not none
+        and not (asset.must_attach and entry.is_link())) {
+      return false
+    }
+  }
+
+  true
 }

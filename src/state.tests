@@ -1,62 +1,115 @@
 // These tests break each rule on purpose. The routes never do, so nothing else would notice if one
 // were weakened.
-import ./selection { Frame }
+import ./selection { Delivery, Entry, Frame }
 
-fn empty_manifest() -> Manifest {
+fn version(id: Str, score: Score? = 5) -> Version {
+  file = attachments.fake_file(id)
+  Version { id, file_name: "a.png", media_type: "image/png", file, uploader_id: "carl", score }
+}
+
+fn map_asset() -> Asset {
+  Asset { versions: [version("used"), version("spare"), version("new", none)] }
+}
+
+fn map_entry(delivery: Delivery = :link("url")) -> Entry {
+  Entry { asset: "map", version: version("used"), delivery, score: 0, text: "" }
+}
+
+// With the map as a link, its message is 103 bytes.
+fn manifest_of(entries: [Entry] = [map_entry()]) -> Manifest {
   frame = Frame { reserved_bytes: 100, links_head: "", closing: "end" }
-  Manifest { boundary: "B", frame, entries: [] }
+  Manifest { boundary: "B", frame, entries }
 }
 
 fn issue_at(stage: Stage) -> Issue {
-  Issue { title: "Week 1", limit_bytes: 103, reserved_bytes: 100, stage }
+  Issue { title: "Week 1", limit_bytes: 1000, reserved_bytes: 100, stage }
 }
 
-// Returns whether the rules allow this edit of the issue "1", which has the asset "map".
-fn is_allowed(stage: Stage, make_edit: fn(edit State)) -> Bool {
+fn approved() -> Stage { :approved(manifest_of()) }
+
+fn sent(manifest: Manifest = manifest_of()) -> Stage { :sent(manifest, Moment.epoch()) }
+
+fn State.set_stage(edit self, stage: Stage) { @issues.put("1", issue_at(stage)) }
+
+fn State.set_map(edit self, versions: [Version], must_attach: Bool = false) {
+  @assets.put(("1", "map"), Asset { versions, must_attach })
+}
+
+// Edits the issue "1", which has the asset "map", and returns the first rule that this breaks.
+fn broken_rule(stage: Stage, make_edit: fn(edit State)) -> Text? {
   var before = State {}
-  before.issues.put("1", issue_at(stage))
-  before.assets.put(("1", "map"), Asset {})
+  before.set_stage(stage)
+  before.assets.put(("1", "map"), map_asset())
   var after = copy before, tx = saved_state.fake_tx("wendy", Moment.epoch())
   make_edit(edit after)
   saved_state.run_rules(before, after, edit tx)
-  tx.broken_rule is none
+  tx.broken_rule.map(it => "{it.text()}")
 }
 
 test "a manifest fits its issue's limit" {
-  approved = issue_at(:approved(empty_manifest()))
-  expect is_allowed(:draft, state => state.issues.put("1", approved))
-  expect not is_allowed(:draft, state => state.issues.put("1", Issue {
-    ..approved,
-    limit_bytes: 102,
-  }))
+  exact = Issue { ..issue_at(approved()), limit_bytes: 103 }
+  expect broken_rule(:draft, state => state.issues.put("1", exact)) is none
+  wrong = each(Issue { ..exact, limit_bytes: 102 }, Issue { ..exact, reserved_bytes: 101 })
+  expect broken_rule(:draft, state => state.issues.put("1", wrong))
+    == "a manifest fits its issue's limit"
+}
 
-  expect not is_allowed(:draft, state => state.issues.put("1", Issue {
-    ..approved,
-    reserved_bytes: 101,
-  }))
+test "an approved manifest has each asset once, as one of its scored versions" {
+  expect broken_rule(:draft, state => state.set_stage(approved())) is none
+  entry = map_entry()
+  wrong: List<List<Entry>> = [
+    [],
+    [entry, entry],
+    [Entry { ..entry, asset: "menu" }],
+    [Entry { ..entry, version: version("deleted") }],
+    [Entry { ..entry, version: version("used", 6) }],
+    [Entry { ..entry, version: version("new", none) }],
+  ]
+
+  for entries in wrong {
+    expect broken_rule(:draft, state => state.set_stage(:approved(manifest_of(entries))))
+      == "an approved manifest has each asset once"
+  }
+}
+
+test "a marked asset has to be attached" {
+  for entry in [map_entry(:attachment), map_entry()] {
+    marked: List<(Text, Asset)> = [("map", Asset { ..map_asset(), must_attach: true })]
+    expect has_each_once(manifest_of([entry]), marked) == (entry.delivery is :attachment)
+  }
 }
 
 test "an approved issue's assets don't change" {
-  expect is_allowed(:draft, state => state.assets.remove(("1", "map")))
-  expect not is_allowed(:approved(empty_manifest()), state => state.assets.remove(("1", "map")))
-  expect not is_allowed(
-    :approved(empty_manifest()),
-    state => state.assets.put(("1", "new"), Asset {}),
-  )
+  rule = "an approved issue's assets don't change"
+  expect broken_rule(:draft, state => state.assets.remove(("1", "map"))) is none
+  expect broken_rule(approved(), state => state.assets.remove(("1", "map"))) == rule
+  expect broken_rule(approved(), state => state.assets.put(("1", "new"), Asset {})) == rule
+}
+
+test "a sent issue's assets keep the versions that it links or attaches" {
+  rule = "a sent issue's assets keep the versions that it used"
+  stage = sent(manifest_of([each(map_entry(), map_entry(:attachment))]))
+  expect broken_rule(stage, state => state.set_map([version("used")])) is none
+  expect broken_rule(stage, state => state.set_map([version("spare")])) == rule
+  expect broken_rule(stage, state => state.assets.remove(("1", "map"))) == rule
+
+  swapped = Version { ..version("used"), file: attachments.fake_file("another file") }
+  expect broken_rule(stage, state => state.set_map([swapped])) == rule
 }
 
 test "a sent issue is never changed or removed" {
-  sent = Stage.sent(empty_manifest(), Moment.epoch())
-  expect not is_allowed(sent, state => state.issues.remove("1"))
-  expect not is_allowed(sent, state => state.issues.put("1", issue_at(:draft)))
+  rule = "a sent issue is never changed or removed"
+  expect broken_rule(sent(), state => state.issues.remove("1")) == rule
+  expect broken_rule(sent(), state => state.set_stage(:draft)) == rule
 }
 
 test "what's sent is what was approved" {
-  sent = issue_at(:sent(empty_manifest(), Moment.epoch()))
-  other = Manifest { ..empty_manifest(), boundary: "C" }
-  expect is_allowed(:approved(empty_manifest()), state => state.issues.put("1", sent))
-  expect not is_allowed(
-    each(Stage.draft, Stage.approved(other)),
-    state => state.issues.put("1", sent),
-  )
+  rule = "what's sent is what was approved"
+  other = Manifest { ..manifest_of(), boundary: "C" }
+  expect broken_rule(approved(), state => state.set_stage(sent())) is none
+  expect broken_rule(each(Stage.draft, Stage.approved(other)), state => state.set_stage(sent()))
+    == rule
+
+  larger = Issue { ..issue_at(sent()), limit_bytes: 2000 }
+  expect broken_rule(approved(), state => state.issues.put("1", larger)) == rule
 }
