@@ -197,6 +197,22 @@ pub State is saved_state.Stored {
       tx.keeps_rule("a sent issue's assets keep the versions that it used", keeps_used)
     proved require kept_keeps_used
 
+    same_files = assets.all_changes(before.assets, (_, earlier, later) => {
+      only_adds_or_scores(earlier else Asset {}, later else Asset {})
+    })
+
+    tx.guard_rule("a version arrives with no score, and its file is never replaced", same_files)
+
+    if tx.role != Role.writer.rank {
+      approves_nothing =
+        issues.all_changes(before.issues, (_, _, later) => later?.stage is not some(:approved(_)))
+      keeps_choices = assets.all_changes(before.assets, (_, earlier, later) => {
+        choices_in(earlier else Asset {}) == choices_in(later else Asset {})
+      })
+
+      tx.guard_rule("only a writer scores, marks or approves", approves_nothing and keeps_choices)
+    }
+
     // This never runs, since it would take solving the issue again.
     if not tx.skips_proof {
       proved require every id: Text {
@@ -229,6 +245,19 @@ spec fn State.has_just_these_assets(self, issue_id: Str, assets: [(Text, Asset)]
 }
 
 fn holds(asset: Asset?, version: Version) -> Bool { asset is some(it) and it.versions.has(version) }
+
+// Each version that's new has no score, and each other is as it was but for its score.
+fn only_adds_or_scores(earlier: Asset, later: Asset) -> Bool {
+  later.versions.all(version => match earlier.versions.first_where(it => it.id == version.id) {
+    some(was) => version == Version { ..was, score: version.score }
+    none => version.score is none
+  })
+}
+
+// What the writer has decided about an asset: whether it's marked, and its scored versions.
+fn choices_in(asset: Asset) -> (Bool, List<Version>) {
+  (asset.must_attach, asset.versions.filter(it => it.score is not none))
+}
 
 // Each asset is there as one of its versions as they're scored now, and attached if it's marked.
 fn has_each_once(manifest: Manifest, assets: [(Text, Asset)]) -> Bool {

@@ -36,11 +36,11 @@ fn State.set_map(edit self, versions: [Version], must_attach: Bool = false) {
 }
 
 // Edits the issue "1", which has the asset "map", and returns the first rule that this breaks.
-fn broken_rule(stage: Stage, make_edit: fn(edit State)) -> Text? {
+fn broken_rule(stage: Stage, by: Role = :writer, make_edit: fn(edit State)) -> Text? {
   var before = State {}
   before.set_stage(stage)
   before.assets.put(("1", "map"), map_asset())
-  var after = copy before, tx = saved_state.fake_tx("wendy", Moment.epoch())
+  var after = copy before, tx = saved_state.fake_tx("wendy", Moment.epoch(), by.rank)
   make_edit(edit after)
   saved_state.run_rules(before, after, edit tx)
   tx.broken_rule.map(it => "{it.text()}")
@@ -112,4 +112,29 @@ test "what's sent is what was approved" {
 
   larger = Issue { ..issue_at(sent()), limit_bytes: 2000 }
   expect broken_rule(approved(), state => state.issues.put("1", larger)) == rule
+}
+
+test "a version arrives with no score, and its file is never replaced" {
+  rule = "a version arrives with no score, and its file is never replaced"
+  expect broken_rule(:draft, state => state.set_map([version("new", 1), version("next", none)]))
+    is none
+  expect broken_rule(:draft, state => state.set_map([version("next", 1)])) == rule
+
+  swapped = Version {
+    ..map_asset().versions[each(0, 2)],
+    file: attachments.fake_file("another file"),
+  }
+
+  expect broken_rule(:draft, state => state.set_map([swapped])) == rule
+}
+
+test "only a writer scores, marks or approves" {
+  (rule, role) = ("only a writer scores, marks or approves", each(Role.contributor, Role.sender))
+  scored: List<Version> = [version("used"), version("spare")]
+  expect broken_rule(:draft, role, state => state.set_map(scored + [version("next", none)])) is none
+  expect broken_rule(:draft, role, state => state.set_map(scored + [version("new", 1)])) == rule
+  expect broken_rule(:draft, role, state => state.set_map(scored, must_attach: true)) == rule
+  expect broken_rule(:draft, role, state => state.set_map(scored[..1])) == rule
+  expect broken_rule(:draft, role, state => state.assets.remove(("1", "map"))) == rule
+  expect broken_rule(:draft, role, state => state.set_stage(approved())) == rule
 }
