@@ -1,5 +1,5 @@
 import tasks
-import server/scenarios
+import server/scenarios { Reply }
 import ./scene {
   Sample, give_score, post_file, try_every_edit, new_version, require_attachment, sample_issue,
   with_server, writer,
@@ -77,5 +77,47 @@ test "an edit that races an approval is either refused or counted" {
 
     // Each of those edits leaves the issue without a plan, so they can't both succeed.
     expect statuses.sorted() is [200 | 201, 409]
+  })
+}
+
+// Each of these gives a sample issue another plan.
+type Edit = rescore | unscore | delete_version | delete_asset | raise_limit
+
+fn Edit.send(self, sample: Sample) -> Reply {
+  match self {
+    :rescore => give_score(sample.small_photo, 5)
+    :unscore => writer().put("{sample.small_photo}/score", `{"score":null}`)
+    :delete_version => writer().delete(sample.small_photo)
+    :delete_asset => writer().delete("{sample.issue}/assets/handout")
+    :raise_limit => writer().patch(sample.issue, `{"limit_bytes":100000}`)
+  }
+}
+
+test "an approval that races a new score or a deletion never saves a stale plan" {
+  with_server(() => {
+    (sample, change) = (sample_issue(), each(Edit.all))
+    earlier_plan = writer().get("{sample.issue}/plan").body
+    [approval, edited] = simulate(only: [], () => tasks.map_index(2, i => {
+      if i == 0 { writer().post("{sample.issue}/approval", "") } else { change.send(sample) }
+    })) else panic("there are two replies")
+
+    if edited.status() >= 300 {
+      expect edited.text_at("error") == "not_draft" and approval.body == earlier_plan
+    } else if approval.status() != 200 {
+      expect approval.status() == 409 and approval.text_at("error") == "changed"
+      expect writer().get(sample.issue).text_at("stage") == "draft"
+    } else {
+      _ = writer().delete("{sample.issue}/approval")
+      expect approval.body == writer().get("{sample.issue}/plan").body
+      expect approval.body != earlier_plan
+    }
+  })
+}
+
+test "an approval that's retried with its key gets the first reply" {
+  with_server(() => {
+    (issue, retrying) = (sample_issue().issue, writer().with_header("idempotency-key", "k"))
+    first = retrying.post("{issue}/approval", "")
+    expect first.status() == 200 and retrying.post("{issue}/approval", "").body == first.body
   })
 }
