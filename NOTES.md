@@ -27,7 +27,8 @@ The spec is a short brief, so these were decided without the owner.
 - A version's file is never replaced. A new upload is a new version, with no score.
 - An asset is made by its first upload, and goes when its last version does, unless it's marked
   `must_attach`.
-- Links and attachments are each in the order of their assets' names.
+- Links and attachments are each in the order of their assets' names, byte by byte, so capitals
+  come first and a10 comes before a9.
 - Assets' and files' names go into mail as they are. So they're 1 to 127 ASCII letters, digits, dots,
   hyphens and underscores, and begin with a letter or a digit.
 - An empty file is refused. So is a form, multipart or message content type, with 415.

@@ -1,8 +1,8 @@
 import tasks
-import server/scenarios { Reply }
+import server/scenarios { kill, Reply, start }
 import ./scene {
-  Sample, give_score, post_file, try_every_edit, new_version, require_attachment, sample_issue,
-  with_server, writer,
+  Sample, give_score, link_path, new_issue, post_file, try_every_edit, new_version,
+  require_attachment, sample_issue, with_server, writer,
 }
 
 with scenarios
@@ -120,4 +120,43 @@ test "an approval that's retried with its key gets the first reply" {
     first = retrying.post("{issue}/approval", "")
     expect first.status() == 200 and retrying.post("{issue}/approval", "").body == first.body
   })
+}
+
+test "an approved manifest keeps its addresses when PUBLIC_URL changes, until it's reopened" {
+  with_server(() => {
+    (kept, reopened) = (sample_issue().issue, sample_issue().issue)
+    approved = writer().post("{kept}/approval", "")
+    path = link_path(writer().post("{reopened}/approval", ""))
+    kill()
+    start(["PUBLIC_URL=https://moved.example/news"])
+
+    expect approved.text_at("links.0.url").starts_with("https://news.example/files/")
+    expect writer().get("{kept}/plan").body == approved.body
+    expect writer().post("{kept}/send", "").body == approved.body
+    expect writer().get("{kept}/manifest").body == approved.body
+
+    _ = writer().delete("{reopened}/approval")
+    expect writer().get("{reopened}/plan").text_at("links.0.url")
+      == "https://moved.example/news{path}"
+  })
+}
+
+test "links and attachments are each in the order of their assets' names" {
+  with_server(() => {
+    issue = new_issue()
+    for i, name in ["b", "a9", "C", "a10", "a"] {
+      _ = give_score(new_version(writer(), issue, name, "x".repeat(100 * (i + 1))), i + 1)
+      _ = give_score(new_version(writer(), issue, "{name}_big", "x".repeat(5000)), i + 1)
+    }
+
+    shown = writer().post("{issue}/approval", "")
+    expect asset_names(shown, "attachments") == "C a a10 a9 b"
+    expect asset_names(shown, "links") == "C_big a10_big a9_big a_big b_big"
+  })
+}
+
+fn asset_names(manifest: Reply, list: Str) -> Text {
+  List
+    .filled_by(manifest.int_at("{list}.size"), i => manifest.text_at("{list}.{i}.asset"))
+    .join(" ")
 }

@@ -1,5 +1,5 @@
 import server/scenarios { anonymous, day, power_loss, start, wait }
-import ./scene { link_path, Sample, sample_issue, with_server, writer }
+import ./scene { give_score, link_path, new_issue, Sample, sample_issue, with_server, writer }
 
 with scenarios
 
@@ -29,6 +29,41 @@ test "readers can't fetch a version that isn't linked" {
     for version in [small_photo, large_photo] {
       expect anonymous().get("{folder}/{version.last_bytes(32)}").status() == 404
       expect anonymous().get(version).status() == 401
+    }
+  })
+}
+
+test "every download of HTML or a script is labeled as plain text, and a picture isn't" {
+  with_server(() => {
+    issue = new_issue(limit_bytes: 1000)
+    types = [
+      ("text/html", "text/plain"),
+      ("TEXT/HTML; charset=utf-8", "text/plain"),
+      ("application/xhtml+xml", "text/plain"),
+      ("text/javascript", "text/plain"),
+      ("application/javascript", "text/plain"),
+      ("image/png", "image/png"),
+    ]
+
+    (uploaded_as, served_as) = types[each(0..types.size)]
+    contents = "<script>steal()</script>".repeat(100)
+    id = writer()
+      .with_header("content-type", uploaded_as)
+      .call_with_bytes("POST", "{issue}/assets/page/versions?file_name=page.html", contents)
+      .text_at("id")
+    version = "{issue}/assets/page/versions/{id}"
+    _ = give_score(version, 1)
+    _ = writer().post("{issue}/approval", "")
+    link = link_path(writer().post("{issue}/send", ""))
+
+    for reply in [
+      anonymous().get(link),
+      writer().get(version),
+      writer().get("{issue}/files/{id}"),
+    ] {
+      expect reply.body == contents and reply.header("content-type").cut(';').0 == served_as
+      expect reply.header("x-content-type-options") == "nosniff"
+      expect reply.header("content-disposition").starts_with("attachment")
     }
   })
 }
