@@ -1,7 +1,8 @@
+import tasks
 import server/scenarios { anonymous, count_files_containing, power_loss, start, wait }
 import ./scene {
   contributor, link_path, sample_issue, give_score, new_issue, new_version, post_file,
-  require_attachment, with_server, writer,
+  require_attachment, with_server, with_small_issues, writer,
 }
 
 with scenarios
@@ -39,6 +40,34 @@ test "an issue has at most 100 assets, of 16 versions each" {
     expect post_file(carl, issue, "another", "x").text_at("error") == "too_many"
     for _ in 1..16 { expect post_file(carl, issue, "a0", "x").status() == 201 }
     expect post_file(carl, issue, "a0", "x").text_at("error") == "too_many"
+  })
+}
+
+test "an issue's files are limited to the byte, whoever uploads them, until some are deleted" {
+  with_small_issues(1000, () => {
+    (carl, cleo, issue) = (contributor(), contributor("cleo"), new_issue())
+    first = new_version(carl, issue, "map", "x".repeat(600))
+    refused = post_file(cleo, issue, "menu", "y".repeat(401))
+    expect refused.status() == 403 and refused.text_at("error") == "over_quota"
+    expect carl.get("{issue}/assets").int_at("assets.size") == 1
+    expect post_file(cleo, issue, "menu", "y".repeat(400)).status() == 201
+    expect post_file(carl, new_issue(), "map", "z".repeat(1000)).status() == 201
+
+    _ = carl.delete(first)
+    expect post_file(cleo, issue, "menu", "w".repeat(600)).status() == 201
+  })
+}
+
+test "uploads that race for an issue's last bytes can't both have them" {
+  with_small_issues(1000, () => {
+    issue = new_issue()
+    _ = post_file(writer(), issue, "map", "x".repeat(600))
+    statuses = simulate(only: [], () => tasks.map_index(2, i => {
+      post_file(writer(), issue, "menu{i}", "{i}".repeat(300)).status()
+    }))
+
+    expect statuses.sorted() == [201, 403]
+    expect writer().get("{issue}/assets").int_at("assets.size") == 2
   })
 }
 

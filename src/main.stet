@@ -27,14 +27,18 @@ fn add_routes(edit router: http.Router<Text>) {
   router.health("/healthz", () => true)
 }
 
-pub fn main() {
+pub fn main() { serve(max_issue_bytes: 8 << 30) }
+
+pub fn serve(max_issue_bytes: Size) {
   system.private_file_modes()  // so that this machine's other users can't read what it saves
   host = settings.host("HOST") else "127.0.0.1"
   port = settings.port("PORT") else 8080
   writers = config.tokens_from_env("WRITER_TOKENS")
   public_url = approval.public_url_from_env()
   http_config = http.Config { max_body: 65_536, logged_params: ["id"] }
-  files = attachments.Options { max_bytes_per_owner: 8 << 30 }  // A file's owner is its issue.
+
+  // A file's owner is its issue.
+  files = attachments.Options { max_bytes_per_owner: max_issue_bytes }
 
   // Check the settings first, since opening the data may upgrade it, and that can't be undone.
   http_config.validate(host)

@@ -6,12 +6,19 @@ import ./main
 const public_url = "https://news.example"
 const writer_token = "the-writers-long-secret-token"
 
-pub fn with_server(scene: fn()) {
-  scenarios.run(
-    main.main,
-    settings: ["WRITER_TOKENS=wendy:{writer_token}", "PUBLIC_URL={public_url}/"],
-    scene,
-  )
+const settings: [Str] = ["WRITER_TOKENS=wendy:{writer_token}", "PUBLIC_URL={public_url}/"]
+
+pub fn with_server(scene: fn()) { scenarios.run(main.main, settings: settings, scene) }
+
+// The real limit on an issue's files is too large for a simulated disk. slow/full_issue.py fills
+// it.
+pub fn with_small_issues(max_issue_bytes: Size, scene: fn()) {
+  scenarios.run(() => exit_code_of_serve(max_issue_bytes), settings: settings, scene)
+}
+
+fn exit_code_of_serve(max_issue_bytes: Size) -> u8 {
+  main.serve(max_issue_bytes) catch _ { return 1 }
+  0
 }
 
 pub fn bearer(name: Str, token: Str) -> TestClient {

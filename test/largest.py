@@ -6,7 +6,7 @@ import time
 from concurrent.futures import ThreadPoolExecutor
 
 sys.dont_write_bytecode = True
-from service import URL, add_version, call, fetch, new_issue, start
+from service import URL, add_version, call, fetch, new_issue, start, try_upload
 
 ASSETS, VERSIONS, FILE_BYTES = 100, 16, 256 << 20
 
@@ -46,9 +46,18 @@ def link_largest_file():
     assert fetch("GET", link["url"].removeprefix(URL), token=None) == contents
 
 
+def refuse_larger_file():
+    issue, contents = new_issue(25_000_000, 0), bytes(FILE_BYTES + 1)
+    for body in [contents, iter([contents])]:
+        status, reply = try_upload(issue, "film", body)
+        assert status == 413, (status, reply)
+    assert call("GET", f"{issue}/assets")["assets"] == []
+
+
 server = start()
 try:
     plan_largest_issue()
     link_largest_file()
+    refuse_larger_file()
 finally:
     server.kill()

@@ -1,4 +1,5 @@
 """Starts the built service and calls it, for the scripts beside this file."""
+import http.client
 import json
 import os
 import subprocess
@@ -40,3 +41,15 @@ def add_version(issue, asset, contents, score):
     versions = f"{issue}/assets/{asset}/versions"
     reply = fetch("POST", f"{versions}?file_name={asset}.jpg", contents, "image/jpeg")
     call("PUT", f"{versions}/{json.loads(reply)['id']}/score", {"score": score})
+
+
+def try_upload(issue, asset, contents):
+    """Returns an upload's status and reply. An iterator of bytes is sent in chunks, with no size."""
+    connection = http.client.HTTPConnection(URL.removeprefix("http://"), timeout=60)
+    headers = {"Content-Type": "image/jpeg", "Authorization": f"Bearer {WRITER}"}
+    try:
+        connection.request("POST", f"{issue}/assets/{asset}/versions?file_name=a", contents, headers)
+    except ConnectionError:
+        pass  # The service may refuse, and hang up, before it has been sent everything.
+    reply = connection.getresponse()
+    return reply.status, json.load(reply)
