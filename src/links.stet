@@ -3,7 +3,7 @@ import error
 import server/http { Anyone, Request }
 import server/verbs { Verbs }
 import ./assets
-import ./state { database, Issue, Version }
+import ./state { database, Issue, State, Version }
 
 pub fn add_routes(edit router: http.Router<Text>) {
   router.stream("GET /files/:id/:version_id", download)
@@ -12,10 +12,36 @@ pub fn add_routes(edit router: http.Router<Text>) {
 // Readers keep their mail, so this path can never change.
 pub fn url_prefix(public_url: Str, issue_id: Str) -> Text { "{public_url}/files/{issue_id}/" }
 
-// Whatever isn't a live link gets the same 404.
 fn download(_: Anyone, edit out: http.Stream, request: Request, id: Str, version_id: Str) {
-  version = database.read(request, state => linked_version(try state.issues.get(id), version_id))
-  assets.send_file(request, error.found(version), edit out)
+  version = database.read(request, state => version_for_reader(state, id, version_id))
+  assets.send_file(request, version, edit out)
+}
+
+fn version_for_reader(state: State, id: Str, version_id: Str) -> Version {
+  claim if state.issues.row(id) is some(issue)
+      and linked_version(issue, version_id) is some(linked) {
+    succeeds and result == linked
+  } else {
+    fails
+  }
+
+  error.found(linked_version(error.found(state.issues.get(id)), version_id))
+}
+
+// Only the prover calls this. Whatever isn't a live link is refused just as it would be by a server
+// with no data, so a reader learns nothing of an unsent issue, or of a version that isn't linked.
+pub fn refusals_tell_nothing(state: State, id: Str, version_id: Str) -> ProofOnly<Bool>
+    fails nothing {
+  claim result
+
+  refusal = refusal_by(state, id, version_id)
+  by_empty_server = refusal_by(State {}, id, version_id)
+  proof_only(refusal is none or identical(refusal, by_empty_server))
+}
+
+fn refusal_by(state: State, id: Str, version_id: Str) -> error.Error? {
+  _ = version_for_reader(state, id, version_id) catch refusal { return refusal }
+  none
 }
 
 // This reads nothing but the issue's row, which never changes once it's sent.

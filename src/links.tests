@@ -1,5 +1,9 @@
 import server/scenarios { anonymous, day, power_loss, start, wait }
-import ./scene { give_score, link_path, new_issue, Sample, sample_issue, with_server, writer }
+import server/two_worlds
+import ./scene {
+  give_score, link_path, new_issue, new_version, post_file, Sample, sample_issue, with_server,
+  writer,
+}
 
 with scenarios
 
@@ -65,5 +69,40 @@ test "every download of HTML or a script is labeled as plain text, and a picture
       expect reply.header("x-content-type-options") == "nosniff"
       expect reply.header("content-disposition").starts_with("attachment")
     }
+  })
+}
+
+// Returns a draft whose only asset is too large to attach.
+fn issue_with_a_link() -> Text {
+  issue = new_issue(limit_bytes: 1000)
+  _ = give_score(new_version(writer(), issue, "handout", "x".repeat(1000)), 1)
+  issue
+}
+
+test "a reader can't tell that there's a draft, or an approved issue" {
+  set_time_limit(5m)
+  is_approved = each(false, true)
+  two_worlds.run(with_server, worlds => {
+    made = worlds.secretly(owner: writer(), outsiders: [anonymous()], () => {
+      issue = issue_with_a_link()
+      if is_approved { writer().post("{issue}/approval", "") } else { writer().get("{issue}/plan") }
+    })
+
+    worlds.also_get([link_path(made)])
+  })
+}
+
+test "a reader can't tell that a sent issue has a version that it didn't use" {
+  set_time_limit(5m)
+  two_worlds.run(with_server, worlds => {
+    issue = issue_with_a_link()
+    unused = worlds.secretly(
+      owner: writer(),
+      outsiders: [anonymous()],
+      () => post_file(writer(), issue, "handout", "a rough copy"),
+    )
+    _ = writer().post("{issue}/approval", "")
+    folder = link_path(writer().post("{issue}/send", "")).cut_last('/').0
+    worlds.also_get(["{folder}/{unused.text_at("id")}"])
   })
 }
