@@ -1,0 +1,142 @@
+// Sends generated edits to the server, and makes them in a plain list of one issue's versions. The
+// proofs say what can't be saved, and this shows that what's asked for is saved, and then sent.
+import json
+import server/scenarios { anonymous, kill, Reply, start }
+import ./scene { give_score, new_issue, post_file, with_server, writer }
+
+with scenarios
+
+type AssetName = form | map
+
+// `pick` chooses among the versions that there are.
+type Step =
+  | upload(asset: AssetName, bytes: u8)
+  | score(pick: u8, points: u8)
+  | delete(pick: u8)
+  | mark(asset: AssetName, must_attach: Bool)
+  | approve_and_reopen
+  | crash
+
+type Steps = List<Step> where it.size <= 10
+
+data Upload { asset: AssetName, id: Text, contents: Text, score: Int? = none }
+
+data Model {
+  issue: Text,
+  present: List<AssetName> = [],
+  marked: List<AssetName> = [],
+  uploads: List<Upload> = [],
+}
+
+fn Model.path(self, upload: Upload) -> Text {
+  "{@issue}/assets/{upload.asset.name}/versions/{upload.id}"
+}
+
+fn Model.uploads_of(self, asset: AssetName) -> List<Upload> {
+  @uploads.filter(it => it.asset == asset)
+}
+
+fn Model.assets(self) -> List<AssetName> { AssetName.all.filter(it => @present.has(it)) }
+
+fn Model.can_be_planned(self) -> Bool {
+  @assets().all(asset => @uploads_of(asset).any(it => it.score is not none))
+}
+
+fn Model.take_step(edit self, step: Step) {
+  match step {
+    :upload(asset, bytes) => {
+      contents = "file {@uploads.size}" + "x".repeat(bytes)
+      id = post_file(writer(), @issue, asset.name, contents).text_at("id")
+      @uploads.push(Upload { asset, id, contents })
+      @present.push_unique(asset)
+    }
+    :score(pick, points) => if not @uploads.is_empty() {
+      at = Int(pick) % @uploads.size
+      expect give_score(@path(@uploads[at]), points).status() == 200
+      @uploads[at].score = Int(points)
+    }
+    :delete(pick) => if not @uploads.is_empty() {
+      upload = @uploads.remove(Int(pick) % @uploads.size)
+      expect writer().delete(@path(upload)).status() == 204
+      if @uploads_of(upload.asset).is_empty() and not @marked.has(upload.asset) {
+        @present.retain(it => it != upload.asset)
+      }
+    }
+    :mark(asset, must_attach) => {
+      exists = @assets().has(asset)
+      form = json.object().put("must_attach", must_attach).finish()
+      status = writer().patch("{@issue}/assets/{asset.name}", form).status()
+      expect status == if exists { 200 } else { 404 }
+      @marked.retain(it => it != asset)
+      if exists and must_attach { @marked.push(asset) }
+    }
+    :approve_and_reopen => {
+      status = writer().post("{@issue}/approval", "").status()
+      expect status == if @can_be_planned() { 200 } else { 409 }
+      expect writer().delete("{@issue}/approval").status() == 204
+    }
+    :crash => {
+      kill()
+      start([])
+    }
+  }
+}
+
+fn Model.expect_same_assets(self) {
+  listed = writer().get("{@issue}/assets")
+  expect listed.int_at("assets.size") == @assets().size
+  for i, asset in @assets() {
+    expect listed.text_at("assets.{i}.name") == asset.name
+    expect listed.json_at("assets.{i}.must_attach") == json.encode(@marked.has(asset))
+    expect listed.int_at("assets.{i}.versions.size") == @uploads_of(asset).size
+    for j, upload in @uploads_of(asset) {
+      expect listed.text_at("assets.{i}.versions.{j}.id") == upload.id
+      expect listed.json_at("assets.{i}.versions.{j}.score")
+        == if upload.score is some(score) { "{score}" } else { "null" }
+    }
+  }
+}
+
+// Everything fits, so each asset goes out at its highest score, as the file that was uploaded.
+fn Model.expect_best_files(self, manifest: Reply) {
+  top_scores = @assets().map(asset => @uploads_of(asset).filter_map(it => it.score).max() else 0)
+  expect manifest.int_at("total_score") == top_scores.sum()
+  expect manifest.int_at("attachments.size") + manifest.int_at("links.size") == @assets().size
+  for upload in @uploads {
+    kept = writer().get(@path(upload))
+    if manifest.contains(upload.id) {
+      expect upload.score is not none and kept.body == upload.contents
+      expect writer().get("{@issue}/files/{upload.id}").body == upload.contents
+    } else {
+      expect kept.status() == 404
+      expect anonymous().get("/files/{manifest.text_at("id")}/{upload.id}").status() == 404
+    }
+  }
+}
+
+fn follow(steps: [Step]) {
+  with_server(() => {
+    var model = Model { issue: new_issue() }
+    first_steps: List<Step> = [:upload(:form, 9), :upload(:map, 200), :score(0, 3), :score(1, 5)]
+    for step in first_steps + steps {
+      model.take_step(step)
+      model.expect_same_assets()
+    }
+
+    approval = writer().post("{model.issue}/approval", "")
+    if not model.can_be_planned() {
+      expect approval.text_at("error") == "unscored"
+      return
+    }
+
+    manifest = writer().post("{model.issue}/send", "")
+    expect writer().post("{model.issue}/cleanup", "").status() == 200
+    model.expect_best_files(manifest)
+  })
+}
+
+test "the server agrees with a plain list of versions" (steps: Steps) { follow(steps) }
+
+test "an asset with no versions stays when it's unmarked, and holds up its issue" {
+  follow([:mark(:form, true), :delete(0), :mark(:form, false)])
+}
