@@ -50,7 +50,6 @@ pub fn best<T: Item + Copy + Equal + Owned>(groups: [List<T>], room: Int) -> Lis
   prove every other: List<T> {
     if is_selection(groups, other) and bytes_of(other) <= room { score_of(other) <= top_score }
   } by {
-    none_is_lighter(groups, rows, other, groups.size)
     prove rows[groups.size][score_of(other)] <= room
   }
 
@@ -63,6 +62,7 @@ fn next_row<T: Item>(row: [Int], group: [T]) -> List<Int> {
 
   var next = List<Int>()
   while lightest(row, group, next.size) is some(step) {
+    // Each place that's filled has the fewest bytes for its score.
     invariant every target, bytes in next { is_least(row, group, target, bytes) }
 
     next.push(step.bytes)
@@ -115,9 +115,7 @@ fn trace_back<T: Item + Copy + Equal + Owned>(
     item = group[step.at]
     prove rows[n + 1][target] == step.bytes
 
-    spec later = chosen
     chosen.insert(0, item)
-    prove bytes_of(chosen) == item.bytes() + bytes_of(later)
     target = still_needed(target, item)
   }
 

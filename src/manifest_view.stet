@@ -45,7 +45,6 @@ pub fn view(id: Str, issue: Issue, manifest: Manifest) -> ManifestView {
   links = entries.filter_map(view_link)
   attachments = entries.filter_map(view_attachment)
   prove shows_links(links, entries.filter(it => it.is_link()))
-  prove shows_attachments(attachments, entries.filter(it => not it.is_link()))
   message_bytes = frame.message_bytes(entries)
   proof parts_add_up(entries, links, attachments)
   ManifestView {

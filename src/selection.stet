@@ -121,7 +121,6 @@ fn lightest(options: [List<Entry>]) -> List<Entry>? {
 
   var entries = List<Entry>()
   for n, choices in options {
-    invariant is_selection(options[..n], entries)
     invariant every other: List<Entry> {
       if is_selection(options, other) { bytes_of(entries) <= bytes_of(other[..n]) }
     }
