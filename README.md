@@ -75,19 +75,45 @@ The sending program joins these, as `build_mail` in test/mail.py does:
 `message_bytes` is `reserved_bytes` plus the exact size of 2, 3 and 4.
 
 ## What's proved, and what's tested
-Proved, for every input on which the code returns, and trusting the server library's store:
-- A file's encoded size is that of base64 in 76-character lines, with every CR LF.
-- A plan's counted size is within the limit. No other selection that fits has a higher score, and a
-  plan is only refused if none fits. Each scored version is considered, and a link where it's allowed.
+The proofs cover every input on which the code returns, and trust the server library's store.
+
+**Proved of the planner** (src/plan.stet):
 - A plan has each asset once, as one of its own scored versions, and never links one that must be
-  attached.
-- No route changes or removes a sent issue, and its manifest is the one that was approved.
-- The lookup behind a reader's link finds the files that a sent issue links, and no others.
+  attached. A link is to the highest-scored version, with ties broken as NOTES.md says.
+- An attachment's head has its version's type and file name. A link's line has its asset's name and
+  its address, which ends in its version's id.
+- A plan's size is within the limit, counting those texts, and each attached file as base64 in
+  76-character lines with every CR LF.
+- No other such selection that fits has a higher score, or the same score in a smaller message.
+- A plan is only refused if none fits. The refusal names an asset with no scored version, or gives
+  exactly the smallest limit that would be enough.
 
-Checked on every change: a saved manifest fits its issue's limit, and an approved issue's assets stay
-as they are.
+**Proved of every route that saves anything** (`State.rules` in src/state.stet):
+- An approval saves such a plan, for the issue's limit, reserve and assets as they are at that moment.
+  Its entries are in the order of their names, and its links end in `/files/`, that issue's id and
+  their version's.
+- An approved issue's assets don't change. It's sent with the manifest and the limit that it had.
+- A sent issue is never changed or removed, and its assets keep each version that it links or attaches.
 
-Only tested: that the manifest's JSON builds a valid mail of exactly the counted size; that the routes
-give the planner the issue's current assets; how ties are broken and which version is linked; the
-smallest limit in a refusal; who may use each route; and that the files themselves survive cleanups,
-crashes and power losses. The largest issue that's allowed is planned in about a second.
+These are about each change, so they don't vouch for rows that an older release saved.
+
+**Proved of the functions behind two replies:**
+- A manifest as it's shown has just the plan's links and attachments, in order, with their version
+  ids and texts. Its `message_bytes` is the sum of the parts in "Building the mail".
+- A reader's link finds the versions that a sent issue links, and no others. Any other link is refused
+  just as a server with no data would refuse it. That says nothing of how long a reply takes.
+
+**Checked on every change, and not proved:** a version arrives with no score, its file is never
+replaced, and only a writer scores, marks or approves.
+
+**Only tested:**
+- That the routes save what was asked for, accept what's valid, preview the current plan, and send
+  what those functions return, with the right hashes and files.
+- That the manifest builds a valid mail, including the wording of `links_head` and `closing`.
+- That a link begins with `PUBLIC_URL`, and that its path reaches the download route.
+- Who may use each route, that a key's token isn't kept, and that HTML is served as plain text.
+- That the files on disk survive cleanups, crashes and power losses.
+- The limits on assets, versions and sizes. The largest issue is planned in about a second.
+
+`stet prove --thorough` and `stet test --thorough --scripts` run all of this, except that they try the
+limit on an issue's files at a small size. After `stet build`, slow/full_issue.py tries it at 8 GiB.
