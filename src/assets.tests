@@ -121,6 +121,20 @@ test "an asset that must be attached outlasts its versions, until a writer delet
   })
 }
 
+test "an asset that was left empty still holds up its issue after an upload is taken back" {
+  with_server(() => {
+    (carl, issue) = (contributor(), new_issue())
+    first = new_version(carl, issue, "form", "last year's form")
+    _ = require_attachment(issue, "form")
+    _ = carl.delete(first)
+    _ = writer().patch("{issue}/assets/form", `{"must_attach":false}`)
+
+    expect carl.delete(new_version(carl, issue, "form", "the wrong file")).status() == 204
+    approval = writer().post("{issue}/approval", "")
+    expect approval.status() == 409 and approval.text_at("field") == "form"
+  })
+}
+
 test "a cleanup frees only the versions that a sent issue didn't use" {
   with_server(() => {
     sample = sample_issue()
