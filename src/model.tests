@@ -2,7 +2,7 @@
 // proofs say what can't be saved, and this shows that what's asked for is saved, and then sent.
 import json
 import server/scenarios { anonymous, kill, Reply, start }
-import ./scene { give_score, new_issue, post_file, with_server, writer }
+import ./scene { contributor, give_score, new_issue, new_version, post_file, with_server, writer }
 
 with scenarios
 
@@ -25,6 +25,7 @@ data Model {
   issue: Text,
   present: List<AssetName> = [],
   marked: List<AssetName> = [],
+  left_empty: List<AssetName> = [],
   uploads: List<Upload> = [],
 }
 
@@ -58,8 +59,9 @@ fn Model.take_step(edit self, step: Step) {
     :delete(pick) => if not @uploads.is_empty() {
       upload = @uploads.remove(Int(pick) % @uploads.size)
       expect writer().delete(@path(upload)).status() == 204
-      if @uploads_of(upload.asset).is_empty() and not @marked.has(upload.asset) {
-        @present.retain(it => it != upload.asset)
+      if @uploads_of(upload.asset).is_empty() {
+        if @marked.has(upload.asset) { @left_empty.push_unique(upload.asset) }
+        if not @left_empty.has(upload.asset) { @present.retain(it => it != upload.asset) }
       }
     }
     :mark(asset, must_attach) => {
@@ -97,6 +99,15 @@ fn Model.expect_same_assets(self) {
   }
 }
 
+// This holds whatever the rules are for when an asset goes, so it doesn't ask the model.
+fn expect_taking_back_changes_nothing(issue: Str) {
+  (carl, listed) = (contributor(), writer().get("{issue}/assets").body)
+  for asset in AssetName.all {
+    expect carl.delete(new_version(carl, issue, asset.name, "a mistake")).status() == 204
+    expect writer().get("{issue}/assets").body == listed
+  }
+}
+
 // Everything fits, so each asset goes out at its highest score, as the file that was uploaded.
 fn Model.expect_best_files(self, manifest: Reply) {
   top_scores = @assets().map(asset => @uploads_of(asset).filter_map(it => it.score).max() else 0)
@@ -123,6 +134,7 @@ fn follow(steps: [Step]) {
       model.expect_same_assets()
     }
 
+    expect_taking_back_changes_nothing(model.issue)
     approval = writer().post("{model.issue}/approval", "")
     if not model.can_be_planned() {
       expect approval.text_at("error") == "unscored"
@@ -136,6 +148,13 @@ fn follow(steps: [Step]) {
 }
 
 test "the server agrees with a plain list of versions" (steps: Steps) { follow(steps) }
+
+// Generated steps seldom empty an asset while it's marked.
+test "it agrees after any three uploads, deletions or unmarkings of a marked asset" {
+  set_time_limit(120s)
+  changes: List<Step> = [:upload(:form, 1), :delete(0), :delete(1), :mark(:form, false)]
+  follow([:mark(:form, true), each(changes), each(changes), each(changes)])
+}
 
 test "an asset with no versions stays when it's unmarked, and holds up its issue" {
   follow([:mark(:form, true), :delete(0), :mark(:form, false)])
