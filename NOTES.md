@@ -26,8 +26,8 @@ The spec is a short brief, so these were decided without the owner.
   a tie too, it's to the first that was uploaded.
 - A version's file is never replaced. A new upload is a new version, with no score.
 - An asset is made by its first upload, and goes when its last version does, unless it's marked
-  `must_attach`. Then it stays, even if it's unmarked later, and holds up its issue until it has a
-  scored version or a writer deletes it.
+  `must_attach`. Then it's held: it stays until a writer deletes it, even if it's unmarked or
+  emptied again, and holds up its issue while it has no scored version.
 - Links and attachments are each in the order of their assets' names, byte by byte, so capitals
   come first and a10 comes before a9.
 - Assets' and files' names go into mail as they are. So they're 1 to 127 ASCII letters, digits, dots,

@@ -104,7 +104,7 @@ These are about each change, so they don't vouch for rows that an older release 
   just as a server with no data would refuse it. That says nothing of how long a reply takes.
 
 **Checked on every change, and not proved:** a version arrives with no score, its file is never
-replaced, and only a writer scores, marks or approves.
+replaced, and only a writer scores, marks, approves, or deletes an asset that's marked or was left empty.
 
 **Only tested:**
 - That the routes save what was asked for, accept what's valid, preview the current plan, and send

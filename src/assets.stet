@@ -88,12 +88,17 @@ fn upload(
         uploader_id: tx.user_id,
       }
 
-      var asset = state.assets.get((id, asset_name)) else Asset {}
-      asset.versions.push(version)
-      state.assets.put((id, asset_name), asset)
+      state.assets.put((id, asset_name), with_version(state.assets.get((id, asset_name)), version))
       Created(view_version(version)).respond()
     },
   )
+}
+
+fn with_version(existing: Asset?, version: Version) -> Asset {
+  var asset = existing else return Asset { versions: [version] }
+  if asset.versions.is_empty() { asset.was_refilled = true }
+  asset.versions.push(version)
+  asset
 }
 
 fn media_type_of(request: Request) -> MediaType {
@@ -179,9 +184,9 @@ fn delete_version(
       fail error.forbidden("a contributor may only delete their own unscored versions")
     }
 
-    // An asset that must be attached stays, so that the issue can't go out without it.
+    is_held = asset.is_held()
     asset.versions.retain(version => version.id != version_id)
-    if asset.versions.is_empty() and not asset.must_attach {
+    if asset.versions.is_empty() and not is_held {
       state.assets.remove((id, name))
     } else {
       state.assets.put((id, name), asset)

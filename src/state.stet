@@ -64,7 +64,14 @@ pub data Version {
   score: Score? = none,
 }
 
-pub data Asset { versions: List<Version> = [], must_attach: Bool = false }
+pub data Asset {
+  versions: List<Version> = [],
+  must_attach: Bool = false,
+  was_refilled: Bool = false,  // It had been left with no versions, and then one was uploaded.
+}
+
+// A held asset outlasts its versions, so that its issue can't go out without it.
+pub fn Asset.is_held(self) -> Bool { @must_attach or @versions.is_empty() or @was_refilled }
 
 pub fn Asset.version(self, id: Str) -> Version {
   error.found(@versions.first_where(version => version.id == id))
@@ -211,6 +218,12 @@ pub State is saved_state.Stored {
       })
 
       tx.guard_rule("only a writer scores, marks or approves", approves_nothing and keeps_choices)
+
+      keeps_held = assets.all_changes(before.assets, (_, earlier, later) => {
+        earlier?.is_held() != true or later?.is_held() == true
+      })
+
+      tx.guard_rule("only a writer lets a held asset go", keeps_held)
     }
 
     // This never runs, since it would take solving the issue again.

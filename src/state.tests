@@ -36,10 +36,15 @@ fn State.set_map(edit self, versions: [Version], must_attach: Bool = false) {
 }
 
 // Edits the issue "1", which has the asset "map", and returns the first rule that this breaks.
-fn broken_rule(stage: Stage, by: Role = :writer, make_edit: fn(edit State)) -> Text? {
+fn broken_rule(
+  stage: Stage,
+  by: Role = :writer,
+  map: Asset = map_asset(),
+  make_edit: fn(edit State),
+) -> Text? {
   var before = State {}
   before.set_stage(stage)
-  before.assets.put(("1", "map"), map_asset())
+  before.assets.put(("1", "map"), map)
   var after = copy before, tx = saved_state.fake_tx("wendy", Moment.epoch(), by.rank)
   make_edit(edit after)
   saved_state.run_rules(before, after, edit tx)
@@ -126,6 +131,15 @@ test "a version arrives with no score, and its file is never replaced" {
   }
 
   expect broken_rule(:draft, state => state.set_map([swapped])) == rule
+}
+
+test "only a writer lets a held asset go" {
+  (rule, unscored) = ("only a writer lets a held asset go", version("new", none))
+  refilled = Asset { versions: [unscored], was_refilled: true }
+  held = each(Asset {}, refilled)
+  expect broken_rule(:draft, :contributor, held, state => state.assets.remove(("1", "map"))) == rule
+  expect broken_rule(:draft, :contributor, held, state => state.set_map([unscored])) == rule
+  expect broken_rule(:draft, :writer, held, state => state.assets.remove(("1", "map"))) is none
 }
 
 test "only a writer scores, marks or approves" {
