@@ -33,6 +33,18 @@ test "an upload needs an issue, safe names, a file's type and some bytes" {
   })
 }
 
+test "a charset isn't read from inside another parameter's quotes" {
+  with_server(() => {
+    issue = new_issue()
+    for (header, saved) in [
+      (`text/csv; name="a;charset=utf-16"; charset=utf-8`, "text/csv; charset=utf-8"),
+      (`image/png; name="a; charset=b c.png"`, "image/png"),
+    ] {
+      expect post_file(writer(), issue, "list", "x", header).text_at("media_type") == saved
+    }
+  })
+}
+
 test "an issue has at most 100 assets, of 16 versions each" {
   with_server(() => {
     (carl, issue) = (contributor(), new_issue())

@@ -44,8 +44,14 @@ pub fn contributor(name: Str = "carl") -> TestClient { with_new_key(name, "contr
 
 pub fn mailer() -> TestClient { with_new_key("mailer", "sender").0 }
 
-pub fn post_file(by: TestClient, issue: Str, asset: Str, contents: [u8]) -> Reply {
-  by.with_header("content-type", "image/png")
+pub fn post_file(
+  by: TestClient,
+  issue: Str,
+  asset: Str,
+  contents: [u8],
+  content_type: Str = "image/png",
+) -> Reply {
+  by.with_header("content-type", content_type)
     .call_with_bytes("POST", "{issue}/assets/{asset}/versions?file_name={asset}.png", contents)
 }
 
