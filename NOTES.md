@@ -33,6 +33,8 @@ The spec is a short brief, so these were decided without the owner.
 - Assets' and files' names go into mail as they are. So they're 1 to 127 ASCII letters, digits, dots,
   hyphens and underscores, and begin with a letter or a digit.
 - An empty file is refused. So is a form, multipart or message content type, with 415.
+- A version keeps its content type and charset, and no other parameter, such as a calendar's `method`.
+  With no content type, it's application/octet-stream.
 - An issue may have 100 assets of 16 versions each, and 8 GiB of files. A file may have 256 MiB. The
   first two limits and the range of scores are what keep the exact solver quick.
 - Contributors can see every issue's assets and scores.

@@ -101,11 +101,17 @@ fn with_version(existing: Asset?, version: Version) -> Asset {
   asset
 }
 
+// Parameters other than the charset are dropped.
 fn media_type_of(request: Request) -> MediaType {
-  given = names.parse_media_type(request.header("content-type") else "application/octet-stream")
+  if request.header("content-type") is none { return "application/octet-stream" }
+  var text = request.media_type() else ""
+  if request.media_type_parameter("charset") is some(charset) {
+    text.add("; charset={charset.lower_ascii()}")
+  }
 
   // curl calls any file a form unless it's told otherwise, and readers couldn't open that.
-  if given is some(media_type) and not media_type.starts_with("application/x-www-form-urlencoded") {
+  if MediaType.of(text) is some(media_type)
+      and not media_type.starts_with("application/x-www-form-urlencoded") {
     return media_type
   }
 

@@ -33,6 +33,25 @@ test "an upload needs an issue, safe names, a file's type and some bytes" {
   })
 }
 
+test "a media type keeps only its charset" {
+  with_server(() => {
+    issue = new_issue()
+    for (header, saved) in [
+      ("", "application/octet-stream"),  // The client leaves an empty header out.
+      ("Image/SVG+XML", "image/svg+xml"),
+      (`text/csv ; header=present;Charset="UTF-8"`, "text/csv; charset=utf-8"),
+    ] {
+      expect post_file(writer(), issue, "list", "x", header).text_at("media_type") == saved
+    }
+
+    for header in [
+      " ", "png", "image/", "a/b/c", "multipart/mixed", "Message/rfc822", "a/b; charset=",
+    ] {
+      expect post_file(writer(), issue, "list", "x", header).status() == 415
+    }
+  })
+}
+
 test "a charset isn't read from inside another parameter's quotes" {
   with_server(() => {
     issue = new_issue()

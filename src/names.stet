@@ -27,16 +27,3 @@ fn is_media_type(text: Str) -> Bool {
   if charset is some(name) and not is_word(name, name_chars) { return false }
   is_word(kind, type_chars) and is_word(subtype, type_chars)
 }
-
-// Reads a Content-Type header. Parameters other than the charset are dropped.
-pub fn parse_media_type(header: Str) -> MediaType? {
-  lower = header.lower_ascii()
-  (essence, parameters) = lower.cut(';')
-  for parameter in (parameters else "").split(';') {
-    if parameter.trim().strip_prefix("charset=") is some(charset) {
-      return MediaType.of("{essence.trim()}; charset={charset.trim_chars(`"`)}")
-    }
-  }
-
-  MediaType.of(essence.trim())
-}
