@@ -52,7 +52,7 @@ to `sent`, and only a draft can be edited. Below, `…` is `/issues/:id`, and `�
 | `PATCH …/assets/:name`, `DELETE` | writer | Sets `must_attach`, or deletes the asset |
 | `GET …/plan` | writer | Previews the manifest |
 | `POST …/approval`, `DELETE` | writer | Saves the manifest, or makes the issue a draft again |
-| `GET /outbox` | sender | Lists the approved issues |
+| `GET /outbox` | sender | Lists the approved issues, oldest first |
 | `POST …/send` | sender | Marks the issue as sent, for good, and returns its manifest. It succeeds once |
 | `GET …/manifest`, `GET …/files/:version_id` | sender | Gets a sent issue's manifest or files |
 | `POST …/cleanup` | writer | Deletes the versions that a sent issue didn't use |
@@ -99,7 +99,8 @@ These are about each change, so they don't vouch for rows that an older release 
 
 **Proved of the functions behind two replies:**
 - A manifest as it's shown has just the plan's links and attachments, in order, with their version
-  ids and texts. Its `message_bytes` is the sum of the parts in "Building the mail".
+  ids, hashes, scores and texts. It has the plan's boundary and closing, and its issue's title and
+  limit. Its `message_bytes` is the sum of the parts in "Building the mail".
 - A reader's link finds the versions that a sent issue links, and no others. Any other link is refused
   just as a server with no data would refuse it. That says nothing of how long a reply takes.
 

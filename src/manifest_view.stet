@@ -35,6 +35,9 @@ pub data AttachmentView {
 }
 
 pub fn view(id: Str, issue: Issue, manifest: Manifest) -> ManifestView {
+  claim result.id == id and result.title == issue.title and result.limit_bytes == issue.limit_bytes
+  claim result.boundary == manifest.boundary and result.closing == manifest.frame.closing
+  claim result.links.is_empty() or result.links_head == manifest.frame.links_head
   claim result.message_bytes == size_of(manifest.frame, manifest.entries)
   claim result.message_bytes == result.size_when_built()
   claim result.total_score == score_of(manifest.entries)
@@ -78,6 +81,7 @@ spec fn shows_links(links: [LinkView], entries: [Entry]) -> Bool {
     entry = entries[i]
     link.asset == entry.asset
       and link.version_id == entry.version.id
+      and link.sha256 == entry.version.file.sha256
       and link.line == entry.text
       and entry.delivery is :link(url)
       and link.url == url
@@ -89,6 +93,8 @@ spec fn shows_attachments(attachments: [AttachmentView], entries: [Entry]) -> Bo
     entry = entries[i]
     attachment.asset == entry.asset
       and attachment.version_id == entry.version.id
+      and attachment.sha256 == entry.version.file.sha256
+      and attachment.score == entry.score
       and attachment.head == entry.text
       and attachment.bytes == entry.version.file.blob.size
       and attachment.encoded_bytes == mail.size_line_by_line(attachment.bytes)

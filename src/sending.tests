@@ -1,7 +1,7 @@
 import tasks
 import server/scenarios
 import ./mail
-import ./scene { mailer, Sample, sample_issue, try_every_edit, with_server, writer }
+import ./scene { mailer, new_issue, Sample, sample_issue, try_every_edit, with_server, writer }
 
 with scenarios
 
@@ -20,6 +20,16 @@ test "the sender gets nothing until an issue is approved and marked as sent" {
     expect sender.get("{issue}/manifest").body == approved.body and sender.get(file).status() == 200
     expect sender.get("/outbox").int_at("issues.size") == 0
     expect writer().get(issue).is_time_near("sent_at", 0s)
+  })
+}
+
+test "the outbox lists issues in the order they were started, whichever was approved first" {
+  with_server(() => {
+    issues = [new_issue(title: "Week 1"), new_issue(title: "Week 2")]
+    for issue in reverse issues { _ = writer().post("{issue}/approval", "") }
+    outbox = mailer().get("/outbox")
+    expect outbox.text_at("issues.0.title") == "Week 1"
+      and outbox.text_at("issues.1.title") == "Week 2"
   })
 }
 

@@ -3,6 +3,7 @@
 import base64
 import email
 import email.policy
+import hashlib
 import random
 import sys
 
@@ -24,7 +25,9 @@ def build_mail(manifest, token):
     rest = (manifest["links_head"] + "".join(link["line"] for link in manifest["links"])).encode()
     for attachment in manifest["attachments"]:
         path = f"/issues/{manifest['id']}/files/{attachment['version_id']}"
-        encoded = base64.encodebytes(fetch("GET", path, token=token)).replace(b"\n", b"\r\n")
+        contents = fetch("GET", path, token=token)
+        assert attachment["sha256"] == hashlib.sha256(contents).hexdigest()
+        encoded = base64.encodebytes(contents).replace(b"\n", b"\r\n")
         rest += attachment["head"].encode() + encoded
     rest += manifest["closing"].encode()
 

@@ -1,4 +1,5 @@
 """Starts the built service and calls it, for the scripts beside this file."""
+import hashlib
 import http.client
 import json
 import os
@@ -39,8 +40,9 @@ def new_issue(limit_bytes, reserved_bytes):
 
 def add_version(issue, asset, contents, score):
     versions = f"{issue}/assets/{asset}/versions"
-    reply = fetch("POST", f"{versions}?file_name={asset}.jpg", contents, "image/jpeg")
-    call("PUT", f"{versions}/{json.loads(reply)['id']}/score", {"score": score})
+    version = json.loads(fetch("POST", f"{versions}?file_name={asset}.jpg", contents, "image/jpeg"))
+    assert version["sha256"] == hashlib.sha256(contents).hexdigest()
+    call("PUT", f"{versions}/{version['id']}/score", {"score": score})
 
 
 def try_upload(issue, asset, contents):
