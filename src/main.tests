@@ -74,6 +74,13 @@ test "a slow upload is refused if its key is revoked, or its issue approved, bef
   })
 }
 
+// `leavers` may still use whatever is shared, so a revoked key has to be listed as refused too.
+fn revoked(name: Str, role: Str) -> TestClient {
+  (holder, key) = with_new_key(name, role)
+  _ = writer().delete(key)
+  holder
+}
+
 // Makes a team, and an issue at each stage.
 fn set_up_team(name: Str) -> Customer {
   (carl, sender) = (contributor("{name} carl"), mailer())
@@ -92,6 +99,8 @@ fn set_up_team(name: Str) -> Customer {
   Customer {
     people: [writer(), carl, sender],
     refused: [
+      (revoked("{name} old contributor", "contributor"), "/* except /files/* /healthz"),
+      (revoked("{name} old sender", "sender"), "/* except /files/* /healthz"),
       (carl, "/keys/*"),
       (carl, "/outbox"),
       (carl, "POST /issues"),
