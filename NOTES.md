@@ -6,13 +6,27 @@ The spec is a short brief, so these were decided without the owner.
 - **What does a link score?** Nothing. Only attached versions count toward the total.
 - **What else counts toward the limit?** The whole message. The sending program writes the mail's
   headers and the issue's own text, so the writer reserves a number of bytes for those.
+- **What if the reserve is too small?** Nothing checks it, and even 0 is accepted. A sender only sees
+  it in the manifest, when the issue can no longer be reopened, so the mail goes over its limit or
+  doesn't go. Instead, `send` could take the size of the sender's own part, and refuse if it's larger.
 - **When is an issue sent?** As soon as the sending program takes its manifest. The service can't
-  see whether the mail then went out, so it assumes that it did, and that can't be undone.
+  see whether the mail then went out, so it assumes that it did, and that can't be undone. If the
+  sender crashes then, and hasn't kept the id, the issue is never mailed and nothing shows that.
+  Instead, it could stay in the outbox until the sender confirms, at the risk of being mailed twice.
 - **May a version go out before it's scored?** No, so nothing reaches readers that the writer hasn't
   looked at. An asset with no scored version holds up its issue, since it can't be left out.
+- **Should a key end when its writer leaves?** It doesn't, and nothing records who made it, so a
+  former writer who kept a token can use it until it's revoked. Ending their keys with them would
+  also lock out the contributors and senders that they set up.
+- **Should one contributor be able to block the others?** They can, until their key is revoked. They
+  can use up an issue's assets, or keep 32 uploads of 256 MiB unfinished, which gives every other
+  upload to that issue 503. A share for each contributor would stop that.
+- **May two attachments have the same file name?** Yes, so a reader who saves both may overwrite one.
+  Instead, an approval could be refused.
 
 ## Rules that must always hold
-1. An issue never outgrows its limit, counting every encoded byte and line break.
+1. An issue never outgrows its limit, counting every encoded byte and line break, as long as the
+   sending program's own part fits in the reserve.
 2. No other selection that fits has a higher total score, and an issue is refused as too large only
    if none fits.
 3. Each asset appears exactly once, as an attachment or a link, and one that the writer marked is

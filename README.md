@@ -13,10 +13,12 @@ Build it with `stet build`, which writes tmp/main. Then:
 | Setting | |
 |-|-|
 | `WRITER_TOKENS` | Each writer's `name:token`, with commas between |
-| `PUBLIC_URL` | Where readers reach the service. It's in every link, so it has to keep working |
+| `PUBLIC_URL` | Where readers reach the service. It's in every link, so it has to keep working. If it has a path, a proxy has to strip that |
 | `DATA` | The folder for its data and files, which is data/ by default. Back it up |
+| `DATA_THERE` | Set it to 1 after the first start. Otherwise a mistyped `DATA` starts an empty service, where every link gives 404 |
 | `HOST`, `PORT` | Where it listens, which is 127.0.0.1:8080 by default |
-| `HOSTS` | The host names that it answers to, including the one in `PUBLIC_URL` |
+| `HOSTS` | The host names that it answers to, including the one in `PUBLIC_URL`, or else every link gives 421 |
+| `STET_BEHIND_PROXY` | Set it to `https` behind a TLS proxy, so that a busy server can tell readers apart |
 
 This takes one picture from upload to sending:
 
@@ -74,6 +76,10 @@ The sending program joins these, as `build_mail` in test/mail.py does:
 
 `message_bytes` is `reserved_bytes` plus the exact size of 2, 3 and 4.
 
+Save an issue's id before calling `send`, which takes it out of the outbox. After a crash,
+`GET …/manifest` gives the manifest again. A `title` may be any text, even with line breaks, so encode
+it before using it in a header.
+
 ## What's proved, and what's tested
 The proofs cover every input on which the code returns, and trust the server library's store.
 
@@ -105,11 +111,13 @@ These are about each change, so they don't vouch for rows that an older release 
   just as a server with no data would refuse it. That says nothing of how long a reply takes.
 
 **Checked on every change, and not proved:** a version arrives with no score, its file is never
-replaced, and only a writer scores, marks, approves, or deletes an asset that's marked or was left empty.
+replaced, and only a writer scores, marks, approves, or deletes an asset that's marked or was left
+empty.
 
 **Only tested:**
 - That the routes save what was asked for, accept what's valid, preview the current plan, and send
-  what those functions return, with the right hashes and files.
+  what those functions return, with the right files.
+- That a version's hash, size and type are those of its upload.
 - That the manifest builds a valid mail, including the wording of `links_head` and `closing`.
 - That a link begins with `PUBLIC_URL`, and that its path reaches the download route.
 - Who may use each route, that a key's token isn't kept, and that HTML is served as plain text.
