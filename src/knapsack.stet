@@ -46,6 +46,8 @@ pub fn best<T: Item + Copy + Equal + Owned>(groups: [List<T>], room: Int) -> Lis
   }
 
   top_score = try rows[groups.size].find_last_where(bytes => bytes <= room)
+
+  // No higher score in the row fits, so no selection that fits can reach one.
   prove every score in top_score + 1..rows[groups.size].size { rows[groups.size][score] > room }
   prove every other: List<T> {
     if is_selection(groups, other) and bytes_of(other) <= room { score_of(other) <= top_score }
