@@ -3,9 +3,6 @@
 ## Open questions
 The spec is a short brief, so these were decided without the owner.
 
-- **What does a link score?** Nothing. Only attached versions count toward the total.
-- **What else counts toward the limit?** The whole message. The sending program writes the mail's
-  headers and the issue's own text, so the writer reserves a number of bytes for those.
 - **What if the reserve is too small?** Nothing checks it, and even 0 is accepted. A sender only sees
   it in the manifest, when the issue can no longer be reopened, so the mail goes over its limit or
   doesn't go. Instead, `send` could take the size of the sender's own part, and refuse if it's larger.
@@ -13,16 +10,6 @@ The spec is a short brief, so these were decided without the owner.
   see whether the mail then went out, so it assumes that it did, and that can't be undone. If the
   sender crashes then, and hasn't kept the id, the issue is never mailed and nothing shows that.
   Instead, it could stay in the outbox until the sender confirms, at the risk of being mailed twice.
-- **May a version go out before it's scored?** No, so nothing reaches readers that the writer hasn't
-  looked at. An asset with no scored version holds up its issue, since it can't be left out.
-- **Should a key end when its writer leaves?** It doesn't, and nothing records who made it, so a
-  former writer who kept a token can use it until it's revoked. Ending their keys with them would
-  also lock out the contributors and senders that they set up.
-- **Should one contributor be able to block the others?** They can, until their key is revoked. They
-  can use up an issue's assets, or keep 32 uploads of 256 MiB unfinished, which gives every other
-  upload to that issue 503. A share for each contributor would stop that.
-- **May two attachments have the same file name?** Yes, so a reader who saves both may overwrite one.
-  Instead, an approval could be refused.
 
 ## Rules that must always hold
 1. An issue never outgrows its limit, counting every encoded byte and line break, as long as the
@@ -35,6 +22,11 @@ The spec is a short brief, so these were decided without the owner.
 5. Only what the writer scored and approved goes out, and readers can't fetch anything else.
 
 ## Other rules
+- A link scores 0. Only attached versions count toward the total.
+- The limit is on the whole message. The sending program writes the mail's headers and the issue's
+  own text, so the writer reserves a number of bytes for those, which may be 0.
+- An unscored version never goes out. An asset with no scored version holds up its issue, since it
+  can't be left out.
 - Of the selections with the highest score, the smallest message is chosen.
 - A link is to the asset's highest-scored version, and on a tie, to the largest of those. If that's
   a tie too, it's to the first that was uploaded.
@@ -46,12 +38,16 @@ The spec is a short brief, so these were decided without the owner.
   come first and a10 comes before a9.
 - Assets' and files' names go into mail as they are. So they're 1 to 127 ASCII letters, digits, dots,
   hyphens and underscores, and begin with a letter or a digit.
+- Two attachments may have the same file name.
 - An empty file is refused. So is a form, multipart or message content type, with 415.
 - A version keeps its content type and charset, and no other parameter, such as a calendar's `method`.
   With no content type, it's application/octet-stream.
 - An issue may have 100 assets of 16 versions each, and 8 GiB of files. A file may have 256 MiB. The
   first two limits and the range of scores are what keep the exact solver quick.
+- Contributors have no separate shares of an issue's assets, bytes or unfinished uploads, so one can
+  block the others until their key is revoked.
 - Contributors can see every issue's assets and scores.
+- A key lasts until it's revoked, even if the writer who made it has left.
 - A link gives 404 until its issue is sent, and nobody can withdraw it afterward.
 - A download of HTML or a script is labeled as plain text, so that it can't run as part of this site.
 - An approved manifest keeps its links' addresses, even if `PUBLIC_URL` changes.
