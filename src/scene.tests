@@ -83,6 +83,27 @@ pub fn sample_issue() -> Sample {
   Sample { issue, small_photo, large_photo, handout }
 }
 
+// Returns the path of an approved issue that attaches a picture. With a reserve of 500, its message
+// has 8,495 of its 10,000 bytes, so the sender has room for 2,005.
+pub fn fete_issue() -> Text {
+  form = `{"title":"The fete","limit_bytes":10000,"reserved_bytes":500}`
+  issue = "/issues/{writer().post("/issues", form).text_at("id")}"
+  versions = "{issue}/assets/fete/versions"
+  upload = writer()
+    .with_header("content-type", "image/jpeg")
+    .call_with_bytes("POST", "{versions}?file_name=fete.jpg", fete_picture())
+  _ = give_score("{versions}/{upload.text_at("id")}", 80)
+  _ = writer().post("{issue}/approval", "")
+  issue
+}
+
+pub fn fete_picture() -> Text { "fete ".repeat(1140) }
+
+// By default, the sender's own part just fills the reserve of a `new_issue`.
+pub fn send_issue(by: TestClient, issue: Str, own_bytes: Int = 100) -> Reply {
+  by.post("{issue}/send", json.object().put("own_bytes", own_bytes).finish())
+}
+
 // Sends each request that would change a sample issue if it were a draft.
 pub fn try_every_edit(issue: Str, version: Str) -> List<Reply> {
   [

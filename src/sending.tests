@@ -1,7 +1,10 @@
 import tasks
-import server/scenarios
+import server/scenarios { anonymous, Reply }
 import ./mail
-import ./scene { mailer, new_issue, Sample, sample_issue, try_every_edit, with_server, writer }
+import ./scene {
+  fete_issue, fete_picture, link_path, send_issue, mailer, new_issue, Sample, sample_issue,
+  try_every_edit, with_server, writer,
+}
 
 with scenarios
 
@@ -77,5 +80,27 @@ test "when two senders and a writer who reopens race, only one of them succeeds"
 
     expect statuses.sorted() is [200 | 204, 409, 409]
     expect writer().get(issue).text_at("stage") == if statuses.has(200) { "sent" } else { "draft" }
+  })
+}
+
+fn expect_too_large(refusal: Reply, mail_bytes: Int) {
+  expect refusal.status() == 409 and refusal.text_at("error") == "too_large"
+  expect refusal.text_at("message").words().filter_map(it => it.to_int()) == [mail_bytes]
+}
+
+test "a mail that would outgrow its limit is refused, and goes once the writer makes room" {
+  with_server(() => {
+    (issue, sender) = (fete_issue(), mailer())
+    expect_too_large(send_issue(sender, issue, 3000), 10_995)
+
+    expect writer().delete("{issue}/approval").status() == 204
+    _ = writer().patch(issue, `{"reserved_bytes":3000}`)
+    approved = writer().post("{issue}/approval", "")
+    expect approved.int_at("attachments.size") == 0
+    expect send_issue(sender, issue, 10_000).text_at("error") == "too_large"
+    expect anonymous().get(link_path(approved)).status() == 404
+
+    expect send_issue(sender, issue, 3000).status() == 200
+    expect anonymous().get(link_path(approved)).body == fete_picture()
   })
 }
