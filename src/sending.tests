@@ -1,9 +1,10 @@
+import json
 import tasks
 import server/scenarios { anonymous, Reply }
 import ./mail
 import ./scene {
-  fete_issue, fete_picture, link_path, send_issue, mailer, new_issue, Sample, sample_issue,
-  try_every_edit, with_server, writer,
+  fete_issue, fete_picture, give_score, new_version, link_path, send_issue, mailer, new_issue,
+  Sample, sample_issue, try_every_edit, with_server, writer,
 }
 
 with scenarios
@@ -102,5 +103,57 @@ test "a mail that would outgrow its limit is refused, and goes once the writer m
 
     expect send_issue(sender, issue, 3000).status() == 200
     expect anonymous().get(link_path(approved)).body == fete_picture()
+  })
+}
+
+type FileSize = Int where 1 <= it <= 3000
+type FileSizes = List<FileSize> where it.size <= 4
+type PartSize = Int where 0 <= it <= 5000
+
+// Approves an issue whose assets are named by their positions. Any four links fit in 1,000 bytes.
+fn approve_files(sizes: FileSizes, reserved_bytes: PartSize, spare_bytes: PartSize) -> Reply {
+  issue = new_issue(limit_bytes: reserved_bytes + 1000 + spare_bytes)
+  _ = writer().patch(issue, json.object().put("reserved_bytes", reserved_bytes).finish())
+  for i, size in sizes {
+    _ = give_score(new_version(writer(), issue, "{i}", "x".repeat(size)), 1)
+  }
+
+  writer().post("{issue}/approval", "")
+}
+
+// All that follows the sender's own part. It takes no size from the manifest.
+fn rest_of_mail(manifest: Reply, sizes: FileSizes) -> Text {
+  var rest = manifest.text_at("links_head")
+  for i in 0..manifest.int_at("links.size") { rest += manifest.text_at("links.{i}.line") }
+  for i in 0..manifest.int_at("attachments.size") {
+    at = manifest.text_at("attachments.{i}.asset").to_int() else panic("its name is its position")
+    rest += manifest.text_at("attachments.{i}.head") + mail.base64_lines("x".repeat(sizes[at]))
+  }
+
+  rest + manifest.text_at("closing")
+}
+
+test "an issue is sent if its real mail fits the limit, and otherwise nothing changes" (
+  sizes: FileSizes,
+  reserved_bytes: PartSize,
+  spare_bytes: PartSize,
+  own_bytes: PartSize,
+) {
+  with_server(() => {
+    approved = approve_files(sizes, reserved_bytes, spare_bytes)
+    (issue, limit) = ("/issues/{approved.text_at("id")}", approved.int_at("limit_bytes"))
+    rest_bytes = rest_of_mail(approved, sizes).size
+    (shown, outbox) = (writer().get(issue).body, writer().get("/outbox").body)
+
+    for tried in [limit - rest_bytes + 1, own_bytes, limit - rest_bytes] {
+      reply = send_issue(writer(), issue, tried)
+      if tried + rest_bytes <= limit {
+        expect reply.status() == 200 and reply.body == approved.body
+        return
+      }
+
+      expect_too_large(reply, tried + rest_bytes)
+      expect writer().get(issue).body == shown and writer().get("/outbox").body == outbox
+    }
   })
 }
