@@ -3,19 +3,16 @@
 ## Open questions
 The spec is a short brief, so these were decided without the owner.
 
-- **What if the reserve is too small?** Nothing checks it, and even 0 is accepted. A sender only sees
-  it in the manifest, when the issue can no longer be reopened, so the mail goes over its limit or
-  doesn't go. Instead, `send` could take the size of the sender's own part, and refuse if it's larger.
 - **When is an issue sent?** As soon as the sending program takes its manifest. The service can't
   see whether the mail then went out, so it assumes that it did, and that can't be undone. If the
   sender crashes then, and hasn't kept the id, the issue is never mailed and nothing shows that.
   Instead, it could stay in the outbox until the sender confirms, at the risk of being mailed twice.
 
 ## Rules that must always hold
-1. An issue never outgrows its limit, counting every encoded byte and line break, as long as the
-   sending program's own part fits in the reserve.
-2. No other selection that fits has a higher total score, and an issue is refused as too large only
-   if none fits.
+1. An issue is only sent if the sender's stated part and the rest of the mail together fit its limit,
+   counting every encoded byte and line break. It's never refused for size if they do.
+2. A plan fits the limit, along with the reserve. No other selection that fits has a higher total
+   score, and a plan is refused as too large only if none fits.
 3. Each asset appears exactly once, as an attachment or a link, and one that the writer marked is
    always attached.
 4. A link in a sent issue gives the same file forever. Nothing changes it or cleans it away.

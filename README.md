@@ -32,7 +32,7 @@ This takes one picture from upload to sending:
     api $versions/$version/score -X PUT --json '{"score":80}'
     api $issue/plan    # It's a link, since 90,000 bytes encode to 123,158.
     api $issue/approval -X POST
-    api $issue/send -X POST
+    api $issue/send --json '{"own_bytes":3000}'
     curl -sS 127.0.0.1:8080/files/${issue#/issues/}/$version | cmp - fete.jpg
 
 ## Routes
@@ -55,7 +55,7 @@ to `sent`, and only a draft can be edited. Below, `…` is `/issues/:id`, and `�
 | `GET …/plan` | writer | Previews the manifest |
 | `POST …/approval`, `DELETE` | writer | Saves the manifest, or makes the issue a draft again |
 | `GET /outbox` | sender | Lists the approved issues, oldest first |
-| `POST …/send` | sender | Marks the issue as sent, for good, and returns its manifest. It succeeds once |
+| `POST …/send` | sender | Takes `own_bytes`. If the mail fits, marks the issue as sent, for good, and returns its manifest. It succeeds once |
 | `GET …/manifest`, `GET …/files/:version_id` | sender | Gets a sent issue's manifest or files |
 | `POST …/cleanup` | writer | Deletes the versions that a sent issue didn't use |
 | `GET /files/:id/:version_id` | anyone | A reader's download link |
@@ -68,13 +68,16 @@ write safely, send an `Idempotency-Key` header.
 The sending program joins these, as `build_mail` in test/mail.py does:
 
 1. Its own headers, for a multipart/mixed message with the manifest's `boundary`, and its own first
-   part, ending in CR LF. These have to fit in `reserved_bytes`, along with any headers that relays
+   part, ending in CR LF. Their size is `own_bytes`, with an allowance for any headers that relays
    will add.
 2. `links_head`, and each link's `line`.
 3. Each attachment's `head`, and its file in base64, in lines of 76 characters that each end in CR LF.
 4. `closing`.
 
 `message_bytes` is `reserved_bytes` plus the exact size of 2, 3 and 4.
+
+If `own_bytes` and those three don't fit in `limit_bytes`, `send` gives 409 `too_large`, with the size
+that the mail would have had. The issue stays approved, so a writer can reopen it and reserve more.
 
 Save an issue's id before calling `send`, which takes it out of the outbox. After a crash,
 `GET …/manifest` gives the manifest again. A `title` may be any text, even with line breaks, so encode

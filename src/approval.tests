@@ -2,7 +2,7 @@ import tasks
 import server/scenarios { kill, Reply, start }
 import ./scene {
   Sample, give_score, link_path, new_issue, post_file, try_every_edit, new_version,
-  require_attachment, sample_issue, with_server, writer,
+  require_attachment, sample_issue, send_issue, with_server, writer,
 }
 
 with scenarios
@@ -132,7 +132,7 @@ test "an approved manifest keeps its addresses when PUBLIC_URL changes, until it
 
     expect approved.text_at("links.0.url").starts_with("https://news.example/files/")
     expect writer().get("{kept}/plan").body == approved.body
-    expect writer().post("{kept}/send", "").body == approved.body
+    expect send_issue(writer(), kept).body == approved.body
     expect writer().get("{kept}/manifest").body == approved.body
 
     _ = writer().delete("{reopened}/approval")

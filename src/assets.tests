@@ -2,7 +2,7 @@ import tasks
 import server/scenarios { anonymous, count_files_containing, power_loss, start, wait }
 import ./scene {
   contributor, link_path, sample_issue, give_score, new_issue, new_version, post_file,
-  require_attachment, with_server, with_small_issues, writer,
+  require_attachment, send_issue, with_server, with_small_issues, writer,
 }
 
 with scenarios
@@ -171,7 +171,7 @@ test "a cleanup frees only the versions that a sent issue didn't use" {
     sample = sample_issue()
     _ = writer().post("{sample.issue}/approval", "")
     expect writer().post("{sample.issue}/cleanup", "").text_at("error") == "not_sent"
-    link = link_path(writer().post("{sample.issue}/send", ""))
+    link = link_path(send_issue(writer(), sample.issue))
 
     expect writer().post("{sample.issue}/cleanup", "").body
       == `{"versions_removed":1,"bytes_freed":6000}`
@@ -190,7 +190,7 @@ test "a link outlives a draft with the same file, and the key of whoever uploade
     _ = give_score(new_version(carl, issue, "map", contents), 1)
     _ = new_version(carl, draft, "map", contents)
     _ = writer().post("{issue}/approval", "")
-    link = link_path(writer().post("{issue}/send", ""))
+    link = link_path(send_issue(writer(), issue))
 
     expect writer().delete(draft).status() == 204 and writer().delete(key).status() == 204
     wait(1h)

@@ -1,8 +1,8 @@
 import server/scenarios { anonymous, day, power_loss, start, wait }
 import server/two_worlds
 import ./scene {
-  give_score, link_path, new_issue, new_version, post_file, Sample, sample_issue, with_server,
-  writer,
+  give_score, link_path, new_issue, new_version, post_file, Sample, sample_issue, send_issue,
+  with_server, writer,
 }
 
 with scenarios
@@ -16,7 +16,7 @@ test "a link works from when its issue is sent, and still does a year and a powe
     _ = writer().post("{issue}/approval", "")
     expect anonymous().get(link).body == unknown.body
 
-    _ = writer().post("{issue}/send", "")
+    _ = send_issue(writer(), issue)
     expect anonymous().get(link).header("content-disposition").contains("handout.png")
     wait(day * 365)
     power_loss()
@@ -29,7 +29,7 @@ test "readers can't fetch a version that isn't linked" {
   with_server(() => {
     Sample { issue, small_photo, large_photo, .. } = sample_issue()
     _ = writer().post("{issue}/approval", "")
-    folder = link_path(writer().post("{issue}/send", "")).cut_last('/').0
+    folder = link_path(send_issue(writer(), issue)).cut_last('/').0
     for version in [small_photo, large_photo] {
       expect anonymous().get("{folder}/{version.last_bytes(32)}").status() == 404
       expect anonymous().get(version).status() == 401
@@ -58,7 +58,7 @@ test "every download of HTML or a script is labeled as plain text, and a picture
     version = "{issue}/assets/page/versions/{id}"
     _ = give_score(version, 1)
     _ = writer().post("{issue}/approval", "")
-    link = link_path(writer().post("{issue}/send", ""))
+    link = link_path(send_issue(writer(), issue))
 
     for reply in [
       anonymous().get(link),
@@ -102,7 +102,7 @@ test "a reader can't tell that a sent issue has a version that it didn't use" {
       () => post_file(writer(), issue, "handout", "a rough copy"),
     )
     _ = writer().post("{issue}/approval", "")
-    folder = link_path(writer().post("{issue}/send", "")).cut_last('/').0
+    folder = link_path(send_issue(writer(), issue)).cut_last('/').0
     worlds.also_get(["{folder}/{unused.text_at("id")}"])
   })
 }

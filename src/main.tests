@@ -5,7 +5,7 @@ import server/request_search
 import server/scenarios { anonymous, Reply, TestClient, wait }
 import ./scene {
   contributor, give_score, link_path, mailer, new_issue, new_version, post_file, sample_issue,
-  with_new_key, with_server, writer,
+  send_issue, with_new_key, with_server, writer,
 }
 
 with scenarios
@@ -28,7 +28,7 @@ test "whatever fails, once a sender has a manifest, its link works after a clean
     issue = sample_issue().issue
     approved = writer().post("{issue}/approval", "")
     sent = simulate(() => {
-      reply = once(writer(), "k").post("{issue}/send", "")
+      reply = send_issue(once(writer(), "k"), issue)
       _ = writer().post("{issue}/cleanup", "")
       reply
     })
@@ -38,7 +38,7 @@ test "whatever fails, once a sender has a manifest, its link works after a clean
       expect anonymous().get(link).body == "the handout ".repeat(500)
     }
 
-    expect once(writer(), "k").post("{issue}/send", "").body == approved.body
+    expect send_issue(once(writer(), "k"), issue).body == approved.body
     expect anonymous().get(link).body == "the handout ".repeat(500)
   })
 }
@@ -88,9 +88,7 @@ fn set_up_team(name: Str) -> Customer {
     issue = new_issue(limit_bytes: 1000, title: "{name} week {stage}")
     _ = give_score(new_version(carl, issue, "{name}-map", name.repeat(1000)), 2)
     if stage >= 1 { _ = writer().post("{issue}/approval", "") }
-    if stage == 2 {
-      _ = anonymous().get(link_path(sender.post("{issue}/send", "")))
-    }
+    if stage == 2 { _ = anonymous().get(link_path(send_issue(sender, issue))) }
   }
 
   (leaver, key) = with_new_key("{name} leaver", "contributor")

@@ -2,7 +2,9 @@
 // proofs say what can't be saved, and this shows that what's asked for is saved, and then sent.
 import json
 import server/scenarios { anonymous, kill, Reply, start }
-import ./scene { contributor, give_score, new_issue, new_version, post_file, with_server, writer }
+import ./scene {
+  contributor, give_score, new_issue, new_version, post_file, send_issue, with_server, writer,
+}
 
 with scenarios
 
@@ -141,7 +143,7 @@ fn follow(steps: [Step]) {
       return
     }
 
-    manifest = writer().post("{model.issue}/send", "")
+    manifest = send_issue(writer(), model.issue)
     expect writer().post("{model.issue}/cleanup", "").status() == 200
     model.expect_best_files(manifest)
   })

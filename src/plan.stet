@@ -11,6 +11,9 @@ pub fn Manifest.entry_for(self, version_id: Str) -> Entry? {
   @entries.first_where(entry => entry.version.id == version_id)
 }
 
+// The size of all that follows the sending program's own part.
+pub fn Manifest.added_bytes(self) -> Int { @frame.message_bytes(@entries) - @frame.reserved_bytes }
+
 pub type Refusal = unscored(asset: Text) | too_large(smallest_bytes: Int)
 
 // A link's address is `links_url` and then the version's id.

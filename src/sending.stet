@@ -9,7 +9,9 @@ import server/verbs { Verbs }
 import ./access { Sender }
 import ./assets
 import ./manifest_view { ManifestView }
-import ./state { database, Issue }
+import ./plan { Manifest }
+import ./selection { Frame, size_of }
+import ./state { ByteCount, database, Issue }
 
 pub fn add_routes(edit router: http.Router<Text>) {
   router.read("GET /outbox", outbox)
@@ -29,15 +31,39 @@ fn outbox(_: Sender, request: Request) -> Outbox {
   })
 }
 
+// `own_bytes` is the size of the mail's headers and the issue's text, which the sender writes.
+data SendForm is Json { own_bytes: ByteCount }
+
 // This succeeds only once, so that two senders don't both mail an issue.
-fn send(sender: Sender, request: Request, id: Str) -> Response {
+fn send(sender: Sender, request: Request, id: Str, form: SendForm) -> Response {
   database.write(request, sender.caller, (state, tx) => {
     issue = state.unsent(id)
-    :approved(manifest) =
-      issue.stage else fail error.conflict("the issue isn't approved", code: "not_approved")
+    manifest = manifest_to_send(issue, form.own_bytes)
     state.issues.put(id, Issue { ..issue, stage: :sent(manifest, tx.now) })
     http.json_of(200, manifest_view.view(id, issue, manifest))
   })
+}
+
+fn manifest_to_send(issue: Issue, own_bytes: ByteCount) -> Manifest {
+  claim if issue.stage is :approved(manifest) and fits(own_bytes, manifest, issue.limit_bytes) {
+    succeeds and result == manifest
+  } else {
+    fails
+  }
+
+  :approved(manifest) =
+    issue.stage else fail error.conflict("the issue isn't approved", code: "not_approved")
+  mail_bytes = own_bytes + manifest.added_bytes()
+  if mail_bytes > issue.limit_bytes {
+    fail error.conflict("the mail would have {mail_bytes} bytes", code: "too_large")
+  }
+
+  manifest
+}
+
+// The message is within the limit when the sender's own part takes the place of the reserve.
+spec fn fits(own_bytes: ByteCount, manifest: Manifest, limit_bytes: Int) -> Bool {
+  size_of(Frame { ..manifest.frame, reserved_bytes: own_bytes }, manifest.entries) <= limit_bytes
 }
 
 fn show_manifest(_: Sender, request: Request, id: Str) -> ManifestView {

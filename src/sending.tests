@@ -13,14 +13,14 @@ test "the sender gets nothing until an issue is approved and marked as sent" {
   with_server(() => {
     (issue, sender) = (sample_issue().issue, mailer())
     expect sender.get("/outbox").int_at("issues.size") == 0
-    expect sender.post("{issue}/send", "").text_at("error") == "not_approved"
+    expect send_issue(sender, issue).text_at("error") == "not_approved"
 
     approved = writer().post("{issue}/approval", "")
     file = "{issue}/files/{approved.text_at("attachments.0.version_id")}"
     expect issue.ends_with(sender.get("/outbox").text_at("issues.0.id"))
     expect sender.get("{issue}/manifest").status() == 409 and sender.get(file).status() == 409
 
-    expect sender.post("{issue}/send", "").body == approved.body
+    expect send_issue(sender, issue).body == approved.body
     expect sender.get("{issue}/manifest").body == approved.body and sender.get(file).status() == 200
     expect sender.get("/outbox").int_at("issues.size") == 0
     expect writer().get(issue).is_time_near("sent_at", 0s)
@@ -43,7 +43,7 @@ test "a mail that's built from the manifest has exactly the size that it gives" 
     (limit, links) = each((1000, 2), (2000, 1), (100_000, 0))
     _ = writer().patch(issue, "\{\"limit_bytes\":{limit}}")
     _ = writer().post("{issue}/approval", "")
-    manifest = sender.post("{issue}/send", "")
+    manifest = send_issue(sender, issue)
     expect manifest.int_at("links.size") == links
       and manifest.int_at("attachments.size") == 2 - links
 
@@ -63,7 +63,7 @@ test "a sent issue can't be edited, reopened or deleted" {
   with_server(() => {
     Sample { issue, handout, .. } = sample_issue()
     _ = writer().post("{issue}/approval", "")
-    sent = writer().post("{issue}/send", "")
+    sent = send_issue(writer(), issue)
     expect writer().delete("{issue}/approval").text_at("error") == "already_sent"
     for refused in try_every_edit(issue, handout) { expect refused.text_at("error") == "not_draft" }
     expect writer().get("{issue}/manifest").body == sent.body
@@ -76,7 +76,7 @@ test "when two senders and a writer who reopens race, only one of them succeeds"
     _ = writer().post("{issue}/approval", "")
     statuses = simulate(only: [], () => tasks.map_index(3, i => {
       if i == 2 { return writer().delete("{issue}/approval").status() }
-      senders[i].post("{issue}/send", "").status()
+      send_issue(senders[i], issue).status()
     }))
 
     expect statuses.sorted() is [200 | 204, 409, 409]
@@ -155,5 +155,47 @@ test "an issue is sent if its real mail fits the limit, and otherwise nothing ch
       expect_too_large(reply, tried + rest_bytes)
       expect writer().get(issue).body == shown and writer().get("/outbox").body == outbox
     }
+  })
+}
+
+test "send needs a whole number of bytes, from a writer too" {
+  with_server(() => {
+    (issue, by) = (fete_issue(), each(mailer(), writer()))
+    expect by.call_with_bytes("POST", "{issue}/send", "").status() == 400
+    for body in ["", "\{}"] { expect by.post("{issue}/send", body).status() == 400 }
+    for bytes in ["-1", "1.5", `"500"`, "null", "{(1 << 40) + 1}"] {
+      expect by.post("{issue}/send", "\{\"own_bytes\":{bytes}}").status() == 400
+    }
+
+    expect_too_large(send_issue(by, issue, 1 << 40), (1 << 40) + 7995)
+    expect writer().get(issue).text_at("stage") == "approved"
+    expect send_issue(by, issue, 0).status() == 200
+  })
+}
+
+test "a draft or a sent issue is refused for its stage, and not for its size" {
+  with_server(() => {
+    (draft, sent) = (new_issue(), fete_issue())
+    _ = send_issue(writer(), sent)
+    for (issue, code) in [(draft, "not_approved"), (sent, "already_sent")] {
+      refusal = send_issue(mailer(), issue, 999_999)
+      expect refusal.status() == 409 and refusal.text_at("error") == code
+    }
+  })
+}
+
+test "a send that races a lower limit is only measured against the limit that it's sent with" {
+  with_server(() => {
+    (issue, sender) = (fete_issue(), mailer())
+    statuses = simulate(only: [], () => tasks.map_index(2, i => {
+      if i == 0 { return send_issue(sender, issue, 2005).status() }
+      _ = writer().delete("{issue}/approval")
+      _ = writer().patch(issue, `{"limit_bytes":8495}`)
+      writer().post("{issue}/approval", "").status()
+    }))
+
+    shown = writer().get(issue)
+    outcome = (statuses[0], statuses[1], shown.text_at("stage"), shown.int_at("limit_bytes"))
+    expect outcome is (200, 409, "sent", 10_000) | (409, 200, "approved", 8495)
   })
 }

@@ -33,7 +33,8 @@ def plan_largest_issue():
         plans = list(pool.map(lambda _: call("GET", f"{issue}/plan"), range(8)))
     assert all(plan["total_score"] == 1000 * ASSETS - 11 for plan in plans)
 
-    assert call("POST", f"{issue}/approval") == plans[0] == call("POST", f"{issue}/send")
+    assert call("POST", f"{issue}/approval") == plans[0]
+    assert call("POST", f"{issue}/send", {"own_bytes": 0}) == plans[0]
     assert call("POST", f"{issue}/cleanup")["versions_removed"] == ASSETS * (VERSIONS - 1)
 
 
@@ -41,7 +42,7 @@ def link_largest_file():
     issue, contents = new_issue(25_000_000, 0), bytes(range(256)) * (FILE_BYTES // 256)
     add_version(issue, "film", contents, 1)
     call("POST", f"{issue}/approval")
-    [link] = call("POST", f"{issue}/send")["links"]
+    [link] = call("POST", f"{issue}/send", {"own_bytes": 0})["links"]
     assert link["sha256"] == hashlib.sha256(contents).hexdigest()
     assert fetch("GET", link["url"].removeprefix(URL), token=None) == contents
 

@@ -51,7 +51,7 @@ try:
 
     token = call("POST", "/keys", {"name": "mailer", "role": "sender"})["token"]
     [waiting] = call("GET", "/outbox", token=token)["issues"]
-    manifest = call("POST", f"/issues/{waiting['id']}/send", token=token)
+    manifest = call("POST", f"/issues/{waiting['id']}/send", {"own_bytes": RESERVED}, token)
     mail = email.message_from_bytes(build_mail(manifest, token), policy=email.policy.SMTP)
 
     assert not any(part.defects for part in mail.walk())
