@@ -54,7 +54,7 @@ to `sent`, and only a draft can be edited. Below, `…` is `/issues/:id`, and `�
 | `PATCH …/assets/:name`, `DELETE` | writer | Sets `must_attach`, or deletes the asset |
 | `GET …/plan` | writer | Previews the manifest |
 | `POST …/approval`, `DELETE` | writer | Saves the manifest, or makes the issue a draft again |
-| `GET /outbox` | sender | Lists the approved issues, oldest first |
+| `GET /outbox` | sender | Lists the approved `issues`, oldest first, each with its `id`, `title`, `boundary` and `room_bytes` |
 | `POST …/send` | sender | Takes `own_bytes`. If the mail fits, marks the issue as sent, for good, and returns its manifest. It succeeds once |
 | `GET …/manifest`, `GET …/files/:version_id` | sender | Gets a sent issue's manifest or files |
 | `POST …/cleanup` | writer | Deletes the versions that a sent issue didn't use |
@@ -67,7 +67,7 @@ write safely, send an `Idempotency-Key` header.
 ## Building the mail
 The sending program joins these, as `build_mail` in test/mail.py does:
 
-1. Its own headers, for a multipart/mixed message with the manifest's `boundary`, and its own first
+1. Its own headers, for a multipart/mixed message with the issue's `boundary`, and its own first
    part, ending in CR LF. Their size is `own_bytes`, with an allowance for any headers that relays
    will add.
 2. `links_head`, and each link's `line`.
@@ -76,8 +76,9 @@ The sending program joins these, as `build_mail` in test/mail.py does:
 
 `message_bytes` is `reserved_bytes` plus the exact size of 2, 3 and 4.
 
-If `own_bytes` and those three don't fit in `limit_bytes`, `send` gives 409 `too_large`, with the size
-that the mail would have had. The issue stays approved, so a writer can reopen it and reserve more.
+The outbox's `room_bytes` is `limit_bytes` less those three, so it's the reserve and whatever the plan
+left unused. If `own_bytes` is larger, `send` gives 409 `too_large`, with the size that the mail would
+have had. The issue stays approved, so a writer can reopen it and reserve more.
 
 Save an issue's id before calling `send`, which takes it out of the outbox. After a crash,
 `GET …/manifest` gives the manifest again. A `title` may be any text, even with line breaks, so encode

@@ -20,15 +20,28 @@ pub fn add_routes(edit router: http.Router<Text>) {
   router.stream("GET /issues/:id/files/:version_id", download)
 }
 
-data Waiting is Json { id: Text, title: Text }
+data Waiting is Json { id: Text, title: Text, boundary: Text, room_bytes: Int }
 data Outbox is Json { issues: List<Waiting> }
 
 // The oldest come first.
 fn outbox(_: Sender, request: Request) -> Outbox {
   database.read(request, state => {
     approved = state.issues.all_with_key(it => it.stage, "approved")
-    Outbox { issues: approved.map(row => Waiting { id: row.key(), title: row.value().title }) }
+    Outbox { issues: approved.map(row => view_waiting(row.key(), row.value())) }
   })
+}
+
+fn view_waiting(id: Str, issue: Issue) -> Waiting {
+  claim result.id == id and result.title == issue.title
+  claim issue.stage is :approved(manifest)
+    and result.boundary == manifest.boundary
+    and every own_bytes: ByteCount {
+      (own_bytes <= result.room_bytes) == fits(own_bytes, manifest, issue.limit_bytes)
+    }
+
+  :approved(manifest) = issue.stage else panic("only approved issues are waiting")
+  room_bytes = issue.limit_bytes - manifest.added_bytes()
+  Waiting { id, title: issue.title, boundary: manifest.boundary, room_bytes }
 }
 
 // `own_bytes` is the size of the mail's headers and the issue's text, which the sender writes.

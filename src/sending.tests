@@ -143,7 +143,8 @@ test "an issue is sent if its real mail fits the limit, and otherwise nothing ch
     approved = approve_files(sizes, reserved_bytes, spare_bytes)
     (issue, limit) = ("/issues/{approved.text_at("id")}", approved.int_at("limit_bytes"))
     rest_bytes = rest_of_mail(approved, sizes).size
-    (shown, outbox) = (writer().get(issue).body, writer().get("/outbox").body)
+    (shown, outbox) = (writer().get(issue).body, writer().get("/outbox"))
+    expect outbox.int_at("issues.0.room_bytes") == limit - rest_bytes
 
     for tried in [limit - rest_bytes + 1, own_bytes, limit - rest_bytes] {
       reply = send_issue(writer(), issue, tried)
@@ -153,8 +154,37 @@ test "an issue is sent if its real mail fits the limit, and otherwise nothing ch
       }
 
       expect_too_large(reply, tried + rest_bytes)
-      expect writer().get(issue).body == shown and writer().get("/outbox").body == outbox
+      expect writer().get(issue).body == shown and writer().get("/outbox").body == outbox.body
     }
+  })
+}
+
+test "the outbox gives the boundary and the room, all of which a sender may use" {
+  with_server(() => {
+    (issue, sender) = (fete_issue(), mailer())
+    (approved, outbox) = (writer().get("{issue}/plan"), sender.get("/outbox"))
+    expect outbox.int_at("issues.0.room_bytes") == 2005
+    expect outbox.text_at("issues.0.boundary") == approved.text_at("boundary")
+
+    expect_too_large(send_issue(sender, issue, 2006), 10_001)
+    expect sender.get("/outbox").body == outbox.body
+    sent = send_issue(sender, issue, 2005)
+    expect sent.status() == 200 and sent.body == approved.body
+    expect sent.int_at("reserved_bytes") == 500 and sent.int_at("message_bytes") == 8495
+  })
+}
+
+test "the room that a sender saw doesn't outlast a new approval" {
+  with_server(() => {
+    (issue, sender) = (fete_issue(), mailer())
+    expect sender.get("/outbox").int_at("issues.0.room_bytes") == 2005
+    _ = writer().delete("{issue}/approval")
+    _ = writer().patch(issue, `{"limit_bytes":8495}`)
+    _ = writer().post("{issue}/approval", "")
+
+    expect_too_large(send_issue(sender, issue, 2005), 10_000)
+    expect sender.get("/outbox").int_at("issues.0.room_bytes") == 500
+    expect send_issue(sender, issue, 500).status() == 200
   })
 }
 

@@ -34,7 +34,9 @@ def plan_largest_issue():
     assert all(plan["total_score"] == 1000 * ASSETS - 11 for plan in plans)
 
     assert call("POST", f"{issue}/approval") == plans[0]
-    assert call("POST", f"{issue}/send", {"own_bytes": 0}) == plans[0]
+    [waiting] = call("GET", "/outbox")["issues"]
+    assert waiting["room_bytes"] == 779  # That's one byte short of another step.
+    assert call("POST", f"{issue}/send", {"own_bytes": 779}) == plans[0]
     assert call("POST", f"{issue}/cleanup")["versions_removed"] == ASSETS * (VERSIONS - 1)
 
 

@@ -13,15 +13,15 @@ from service import URL, add_version, call, fetch, new_issue, start
 LIMIT, RESERVED = 5_000_000, 2_000
 
 
-def build_mail(manifest, token):
-    boundary = manifest["boundary"]
-    own_part = (
+def build_own_part(boundary):
+    return (
         "From: news@example.com\r\nTo: reader@example.com\r\nMIME-Version: 1.0\r\n"
         f'Content-Type: multipart/mixed; boundary="{boundary}"\r\n\r\n'
         f"--{boundary}\r\nContent-Type: text/plain\r\n\r\nDear reader,\r\n"
     ).encode()
-    assert len(own_part) <= manifest["reserved_bytes"]
 
+
+def build_mail(own_part, manifest, token):
     rest = (manifest["links_head"] + "".join(link["line"] for link in manifest["links"])).encode()
     for attachment in manifest["attachments"]:
         path = f"/issues/{manifest['id']}/files/{attachment['version_id']}"
@@ -51,8 +51,11 @@ try:
 
     token = call("POST", "/keys", {"name": "mailer", "role": "sender"})["token"]
     [waiting] = call("GET", "/outbox", token=token)["issues"]
-    manifest = call("POST", f"/issues/{waiting['id']}/send", {"own_bytes": RESERVED}, token)
-    mail = email.message_from_bytes(build_mail(manifest, token), policy=email.policy.SMTP)
+    own_part = build_own_part(waiting["boundary"])
+    manifest = call("POST", f"/issues/{waiting['id']}/send", {"own_bytes": len(own_part)}, token)
+    message = build_mail(own_part, manifest, token)
+    assert LIMIT - len(message) == waiting["room_bytes"] - len(own_part) >= 0
+    mail = email.message_from_bytes(message, policy=email.policy.SMTP)
 
     assert not any(part.defects for part in mail.walk())
     _, links, *attached = mail.iter_parts()
