@@ -1,6 +1,6 @@
 import json
 import tasks
-import server/scenarios { anonymous, Reply }
+import server/scenarios { anonymous, kill, Reply, start }
 import ./mail
 import ./scene {
   fete_issue, fete_picture, give_score, new_version, link_path, send_issue, mailer, new_issue,
@@ -227,5 +227,29 @@ test "a send that races a lower limit is only measured against the limit that it
     shown = writer().get(issue)
     outcome = (statuses[0], statuses[1], shown.text_at("stage"), shown.int_at("limit_bytes"))
     expect outcome is (200, 409, "sent", 10_000) | (409, 200, "approved", 8495)
+  })
+}
+
+// The paths of the issues in one of the outbox's lists.
+fn in_outbox(list: Str) -> List<Text> {
+  outbox = writer().get("/outbox")
+  List.filled_by(outbox.int_at("{list}.size"), i => "/issues/{outbox.text_at("{list}.{i}.id")}")
+}
+
+test "a sender that lost an issue's id finds it after a restart, but isn't offered it as new" {
+  with_server(() => {
+    (a, b, sender) = (fete_issue(), fete_issue(), mailer())
+    expect in_outbox("unconfirmed").is_empty()
+    for issue in [b, a] { _ = send_issue(sender, issue) }
+    kill()
+    start([])
+
+    expect in_outbox("issues").is_empty() and in_outbox("unconfirmed") == [a, b]
+    for i, issue in [a, b] {
+      (shown, outbox) = (writer().get(issue), sender.get("/outbox"))
+      expect shown.json_at("mailed") == "false"
+      expect outbox.text_at("unconfirmed.{i}.title") == "The fete"
+      expect outbox.text_at("unconfirmed.{i}.sent_at") == shown.text_at("sent_at")
+    }
   })
 }
