@@ -95,6 +95,9 @@ pub KeyIndexes is store.Indexes<Text, Key> {
 pub type State {
   pub issues: store.Table<Text, Issue, store.InMemory, IssueIndexes> = store.Table(),
   pub assets: store.Table<(Text, Text), Asset> = store.Table(),  // by issue and name
+  // The ids of the sent issues that nobody has confirmed as mailed. They're kept apart so that a
+  // sent issue's own row never changes.
+  pub unconfirmed: store.Table<Text, ()> = store.Table(),
   pub keys: store.Table<Text, Key, store.InMemory, KeyIndexes> = store.Table(),
 }
 
@@ -158,7 +161,8 @@ pub State is saved_state.Stored {
 
   // This runs after every change, whichever route made it. If a rule is broken, nothing is saved.
   fn rules(before: State, after: State, edit tx: Tx) {
-    State { issues, assets, keys: _ } = after  // A new table won't compile until it's listed here.
+    // A new table won't compile until it's listed here.
+    State { issues, assets, unconfirmed, keys: _ } = after
 
     is_final = issues.all_old_rows(before.issues, issue => issue.stage is not :sent(_, _))
     kept_is_final = tx.keeps_rule("a sent issue is never changed or removed", is_final)
@@ -172,6 +176,22 @@ pub State is saved_state.Stored {
 
     kept_as_approved = tx.keeps_rule("what's sent is what was approved", as_approved)
     proved require kept_as_approved
+
+    awaits_mailing = issues.all_changes(before.issues, (id, _, later) => {
+      later?.stage is not some(:sent(_, _)) or unconfirmed.has(id)
+    })
+
+    kept_awaits_mailing = tx.keeps_rule("an issue is unconfirmed when it's sent", awaits_mailing)
+    proved require kept_awaits_mailing
+
+    just_sent = unconfirmed.all_changes(before.unconfirmed, (id, _, later) => {
+      later is none
+        or (before.issues.get(id)?.stage is some(:approved(_))
+          and issues.get(id)?.stage is some(:sent(_, _)))
+    })
+
+    kept_just_sent = tx.keeps_rule("an issue only becomes unconfirmed by being sent", just_sent)
+    proved require kept_just_sent
 
     fits = issues.all_changes(before.issues, (_, _, new) => new?.fits_its_limit() != false)
     tx.guard_rule("a manifest fits its issue's limit", fits)

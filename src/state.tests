@@ -31,6 +31,11 @@ fn sent(manifest: Manifest = manifest_of()) -> Stage { :sent(manifest, Moment.ep
 
 fn State.set_stage(edit self, stage: Stage) { @issues.put("1", issue_at(stage)) }
 
+fn State.send(edit self) {
+  @set_stage(sent())
+  @unconfirmed.put("1", ())
+}
+
 fn State.set_map(edit self, versions: [Version], must_attach: Bool = false) {
   @assets.put(("1", "map"), Asset { versions, must_attach })
 }
@@ -111,12 +116,22 @@ test "a sent issue is never changed or removed" {
 test "what's sent is what was approved" {
   rule = "what's sent is what was approved"
   other = Manifest { ..manifest_of(), boundary: "C" }
-  expect broken_rule(approved(), state => state.set_stage(sent())) is none
-  expect broken_rule(each(Stage.draft, Stage.approved(other)), state => state.set_stage(sent()))
-    == rule
+  expect broken_rule(approved(), state => state.send()) is none
+  expect broken_rule(each(Stage.draft, Stage.approved(other)), state => state.send()) == rule
 
   larger = Issue { ..issue_at(sent()), limit_bytes: 2000 }
   expect broken_rule(approved(), state => state.issues.put("1", larger)) == rule
+}
+
+test "an issue is unconfirmed when it's sent" {
+  expect broken_rule(approved(), state => state.set_stage(sent()))
+    == "an issue is unconfirmed when it's sent"
+}
+
+test "an issue only becomes unconfirmed by being sent" {
+  (stage, id) = (each(Stage.draft, approved(), sent()), each("1", "unknown"))
+  expect broken_rule(stage, state => state.unconfirmed.put(id, ()))
+    == "an issue only becomes unconfirmed by being sent"
 }
 
 test "a version arrives with no score, and its file is never replaced" {
