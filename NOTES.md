@@ -1,12 +1,7 @@
 # Notes
 
 ## Open questions
-The spec is a short brief, so these were decided without the owner.
-
-- **When is an issue sent?** As soon as the sending program takes its manifest. The service can't
-  see whether the mail then went out, so it assumes that it did, and that can't be undone. If the
-  sender crashes then, and hasn't kept the id, the issue is never mailed and nothing shows that.
-  Instead, it could stay in the outbox until the sender confirms, at the risk of being mailed twice.
+None.
 
 ## Rules that must always hold
 1. An issue is only sent if the sender's stated part and the rest of the mail together fit its limit,
@@ -17,6 +12,8 @@ The spec is a short brief, so these were decided without the owner.
    always attached.
 4. A link in a sent issue gives the same file forever. Nothing changes it or cleans it away.
 5. Only what the writer scored and approved goes out, and readers can't fetch anything else.
+6. A sent issue stays listed as unconfirmed until it's confirmed, through any restart, and is never
+   offered for sending again.
 
 ## Other rules
 - A link scores 0. Only attached versions count toward the total.

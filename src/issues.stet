@@ -3,7 +3,7 @@ import json { Json }
 import server/http { Created, Reply, Request, Response }
 import server/verbs { Verbs }
 import ./access { Contributor, Writer }
-import ./state { ByteCount, database, Issue, Title }
+import ./state { ByteCount, database, Issue, State, Title }
 
 pub fn add_routes(edit router: http.Router<Text>) {
   router.write("POST /issues", create)
@@ -20,9 +20,10 @@ data IssueView is Json {
   reserved_bytes: Int,
   stage: Text,
   sent_at: Moment?,
+  mailed: Bool?,
 }
 
-fn view(id: Str, issue: Issue) -> IssueView {
+fn view(state: State, id: Str, issue: Issue) -> IssueView {
   IssueView {
     id,
     title: issue.title,
@@ -30,6 +31,7 @@ fn view(id: Str, issue: Issue) -> IssueView {
     reserved_bytes: issue.reserved_bytes,
     stage: issue.stage.word(),
     sent_at: if issue.stage is :sent(_, at) { at } else { none },
+    mailed: if issue.stage is :sent(_, _) { not state.unconfirmed.has(id) } else { none },
   }
 }
 
@@ -43,7 +45,7 @@ fn create(writer: Writer, request: Request, form: IssueForm) -> Response {
   database.write(request, writer.caller, (state, tx) => {
     id = tx.new_id()
     state.issues.insert(id, form.draft())
-    Created(view(id, form.draft())).respond()
+    Created(view(state, id, form.draft())).respond()
   })
 }
 
@@ -56,14 +58,15 @@ IssuePage is Json { writes_null = true }
 // The newest come first.
 fn list(_: Contributor, request: Request, wanted: Wanted) -> IssuePage {
   database.read(request, state => {
-    page =
-      state.issues.all().reversed().page(wanted.from, wanted.limit, (id, issue) => view(id, issue))
+    page = state.issues.all()
+      .reversed()
+      .page(wanted.from, wanted.limit, (id, issue) => view(state, id, issue))
     IssuePage { issues: page.items, next: page.next }
   })
 }
 
 fn show(_: Contributor, request: Request, id: Str) -> IssueView {
-  database.read(request, state => view(id, state.issue(id)))
+  database.read(request, state => view(state, id, state.issue(id)))
 }
 
 fn update(writer: Writer, request: Request, id: Str, patch: http.Patch<IssueForm>) -> Response {
@@ -71,7 +74,7 @@ fn update(writer: Writer, request: Request, id: Str, patch: http.Patch<IssueForm
     Issue { title, limit_bytes, reserved_bytes, .. } = state.draft(id)
     issue = patch.applied_to(IssueForm { title, limit_bytes, reserved_bytes }).draft()
     state.issues.put(id, issue)
-    http.json_of(200, view(id, issue))
+    http.json_of(200, view(state, id, issue))
   })
 }
 

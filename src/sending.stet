@@ -11,7 +11,7 @@ import ./assets
 import ./manifest_view { ManifestView }
 import ./plan { Manifest }
 import ./selection { Frame, size_of }
-import ./state { ByteCount, database, Issue }
+import ./state { ByteCount, database, Issue, State }
 
 pub fn add_routes(edit router: http.Router<Text>) {
   router.read("GET /outbox", outbox)
@@ -21,14 +21,26 @@ pub fn add_routes(edit router: http.Router<Text>) {
 }
 
 data Waiting is Json { id: Text, title: Text, boundary: Text, room_bytes: Int }
-data Outbox is Json { issues: List<Waiting> }
+data Unconfirmed is Json { id: Text, title: Text, sent_at: Moment }
+data Outbox is Json { issues: List<Waiting>, unconfirmed: List<Unconfirmed> }
 
-// The oldest come first.
 fn outbox(_: Sender, request: Request) -> Outbox {
-  database.read(request, state => {
-    approved = state.issues.all_with_key(it => it.stage, "approved")
-    Outbox { issues: approved.map(row => view_waiting(row.key(), row.value())) }
-  })
+  database.read(request, state => outbox_of(state))
+}
+
+// In each list, the oldest issues come first.
+fn outbox_of(state: State) -> Outbox {
+  claim every waiting in result.issues { state.issues.row(waiting.id)?.stage is some(:approved(_)) }
+  claim every id: Text {
+    (any listed in result.unconfirmed { listed.id == id })
+      == (state.unconfirmed.row(id) is not none)
+  }
+
+  approved = state.issues.all_with_key(it => it.stage, "approved")
+  Outbox {
+    issues: approved.map(row => view_waiting(row.key(), row.value())),
+    unconfirmed: state.unconfirmed.keys_in(:all).map(id => view_unconfirmed(state, id)),
+  }
 }
 
 fn view_waiting(id: Str, issue: Issue) -> Waiting {
@@ -44,6 +56,12 @@ fn view_waiting(id: Str, issue: Issue) -> Waiting {
   Waiting { id, title: issue.title, boundary: manifest.boundary, room_bytes }
 }
 
+fn view_unconfirmed(state: State, id: Str) -> Unconfirmed {
+  issue = state.issues.get(id) else panic("a sent issue is never removed")
+  :sent(_, sent_at) = issue.stage else panic("only sent issues are unconfirmed")
+  Unconfirmed { id, title: issue.title, sent_at }
+}
+
 // `own_bytes` is the size of the mail's headers and the issue's text, which the sender writes.
 data SendForm is Json { own_bytes: ByteCount }
 
@@ -53,6 +71,7 @@ fn send(sender: Sender, request: Request, id: Str, form: SendForm) -> Response {
     issue = state.unsent(id)
     manifest = manifest_to_send(issue, form.own_bytes)
     state.issues.put(id, Issue { ..issue, stage: :sent(manifest, tx.now) })
+    state.unconfirmed.put(id, ())
     http.json_of(200, manifest_view.view(id, issue, manifest))
   })
 }
