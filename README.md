@@ -33,6 +33,7 @@ This takes one picture from upload to sending:
     api $issue/plan    # It's a link, since 90,000 bytes encode to 123,158.
     api $issue/approval -X POST
     api $issue/send --json '{"own_bytes":3000}'
+    api $issue/mailed -X POST    # A sending program does this once the mail has gone.
     curl -sS 127.0.0.1:8080/files/${issue#/issues/}/$version | cmp - fete.jpg
 
 ## Routes
@@ -46,7 +47,7 @@ to `sent`, and only a draft can be edited. Below, `…` is `/issues/:id`, and `�
 | `GET /keys`, `DELETE /keys/:id` | writer | Lists or revokes keys |
 | `POST /issues` | writer | Takes `title`, `limit_bytes` and `reserved_bytes` |
 | `PATCH …`, `DELETE …` | writer | Changes any of those, or deletes the draft and its files |
-| `GET /issues?from=&limit=`, `GET …` | contributor | Shows issues, newest first. Pass a page's `next` as `from` |
+| `GET /issues?from=&limit=`, `GET …` | contributor | Shows issues, newest first. Pass a page's `next` as `from`. A sent issue has `sent_at`, and `mailed`, which is true once it's confirmed |
 | `POST …/assets/:name/versions?file_name=` | contributor | Adds the body as a version, with its `Content-Type` |
 | `GET …/assets`, `GET …/V` | contributor | Lists the assets, or downloads a version |
 | `DELETE …/V` | contributor | Deletes a version. For a contributor, it has to be their own, and unscored |
@@ -54,8 +55,9 @@ to `sent`, and only a draft can be edited. Below, `…` is `/issues/:id`, and `�
 | `PATCH …/assets/:name`, `DELETE` | writer | Sets `must_attach`, or deletes the asset |
 | `GET …/plan` | writer | Previews the manifest |
 | `POST …/approval`, `DELETE` | writer | Saves the manifest, or makes the issue a draft again |
-| `GET /outbox` | sender | Lists the approved `issues`, oldest first, each with its `id`, `title`, `boundary` and `room_bytes` |
+| `GET /outbox` | sender | Lists the approved `issues` (`id`, `title`, `boundary`, `room_bytes`), and the sent ones that are `unconfirmed` (`id`, `title`, `sent_at`). Each list has the oldest issue first |
 | `POST …/send` | sender | Takes `own_bytes`. If the mail fits, marks the issue as sent, for good, and returns its manifest. It succeeds once |
+| `POST …/mailed` | sender | Confirms that a sent issue was mailed, for good. It may be repeated |
 | `GET …/manifest`, `GET …/files/:version_id` | sender | Gets a sent issue's manifest or files |
 | `POST …/cleanup` | writer | Deletes the versions that a sent issue didn't use |
 | `GET /files/:id/:version_id` | anyone | A reader's download link |
@@ -63,6 +65,18 @@ to `sent`, and only a draft can be edited. Below, `…` is `/issues/:id`, and `�
 An error has an `error` code and a `message`. A plan is refused with 409 `too_large`, whose message
 gives the limit that would be enough, or 409 `unscored`, whose `field` names the asset. To retry a
 write safely, send an `Idempotency-Key` header.
+
+## Sending an issue
+The sending program finds an issue in the outbox's `issues`, builds and measures its own part, and
+takes two steps:
+
+1. `POST …/send` with that size as `own_bytes`. This gives the manifest, makes the links work, and
+   moves the issue to `unconfirmed`. It's never in `issues` again.
+2. `POST …/mailed`, once the mail has gone. This takes it out of `unconfirmed`.
+
+**An unconfirmed issue may or may not have reached readers,** since a sender can crash before it mails
+one, or just after. So check your mail server's records. If it didn't go, `GET …/manifest` gives the
+manifest again. Issues that were sent before there were confirmations count as mailed.
 
 ## Building the mail
 The sending program joins these, as `build_mail` in test/mail.py does:
@@ -80,9 +94,7 @@ The outbox's `room_bytes` is `limit_bytes` less those three, so it's the reserve
 left unused. If `own_bytes` is larger, `send` gives 409 `too_large`, with the size that the mail would
 have had. The issue stays approved, so a writer can reopen it and reserve more.
 
-Save an issue's id before calling `send`, which takes it out of the outbox. After a crash,
-`GET …/manifest` gives the manifest again. A `title` may be any text, even with line breaks, so encode
-it before using it in a header.
+A `title` may be any text, even with line breaks, so encode it before using it in a header.
 
 ## What's proved, and what's tested
 The proofs cover every input on which the code returns, and trust the server library's store.

@@ -81,14 +81,15 @@ fn revoked(name: Str, role: Str) -> TestClient {
   holder
 }
 
-// Makes a team, and an issue at each stage.
+// Makes a team, an issue at each stage, and one more that has been mailed.
 fn set_up_team(name: Str) -> Customer {
   (carl, sender) = (contributor("{name} carl"), mailer())
-  for stage in 0..3 {
+  for stage in 0..4 {
     issue = new_issue(limit_bytes: 1000, title: "{name} week {stage}")
     _ = give_score(new_version(carl, issue, "{name}-map", name.repeat(1000)), 2)
     if stage >= 1 { _ = writer().post("{issue}/approval", "") }
-    if stage == 2 { _ = anonymous().get(link_path(send_issue(sender, issue))) }
+    if stage >= 2 { _ = anonymous().get(link_path(send_issue(sender, issue))) }
+    if stage == 3 { _ = sender.post("{issue}/mailed", "") }
   }
 
   (leaver, key) = with_new_key("{name} leaver", "contributor")
@@ -108,7 +109,7 @@ fn set_up_team(name: Str) -> Customer {
       (carl, "/issues/:id/assets/:name/versions/:version_id/score"),
       (
         sender,
-        "/* except /outbox /issues/:id/send /issues/:id/manifest /issues/:id/files/* /files/* /healthz",
+        "/* except /outbox /issues/:id/send /issues/:id/mailed /issues/:id/manifest /issues/:id/files/* /files/* /healthz",
       ),
     ],
     leavers: [(leaver, writer().new_request("DELETE", key, ""))],

@@ -2,6 +2,7 @@
 //
 // It only gets a manifest by marking the issue as sent. If it could mail one first, and crashed
 // before it said so, a writer could reopen the issue and break links that readers already have.
+// It may also crash before it mails one, so a sent issue is listed as unconfirmed until it says so.
 import error
 import json { Json }
 import server/http { Request, Response }
@@ -16,6 +17,7 @@ import ./state { ByteCount, database, Issue, State }
 pub fn add_routes(edit router: http.Router<Text>) {
   router.read("GET /outbox", outbox)
   router.write("POST /issues/:id/send", send)
+  router.write("POST /issues/:id/mailed", confirm_mailed)
   router.read("GET /issues/:id/manifest", show_manifest)
   router.stream("GET /issues/:id/files/:version_id", download)
 }
@@ -96,6 +98,14 @@ fn manifest_to_send(issue: Issue, own_bytes: ByteCount) -> Manifest {
 // The message is within the limit when the sender's own part takes the place of the reserve.
 spec fn fits(own_bytes: ByteCount, manifest: Manifest, limit_bytes: Int) -> Bool {
   size_of(Frame { ..manifest.frame, reserved_bytes: own_bytes }, manifest.entries) <= limit_bytes
+}
+
+fn confirm_mailed(sender: Sender, request: Request, id: Str) -> Response {
+  database.write(request, sender.caller, (state, _) => {
+    _ = state.sent_manifest(id)
+    state.unconfirmed.remove(id)
+    http.empty(204)
+  })
 }
 
 fn show_manifest(_: Sender, request: Request, id: Str) -> ManifestView {

@@ -1,10 +1,10 @@
 import json
 import tasks
-import server/scenarios { anonymous, kill, Reply, start }
+import server/scenarios { anonymous, kill, power_loss, Reply, start }
 import ./mail
 import ./scene {
-  fete_issue, fete_picture, give_score, new_version, link_path, send_issue, mailer, new_issue,
-  Sample, sample_issue, try_every_edit, with_server, writer,
+  contributor, fete_issue, fete_picture, give_score, new_version, link_path, send_issue, mailer,
+  new_issue, Sample, sample_issue, try_every_edit, with_server, writer,
 }
 
 with scenarios
@@ -251,5 +251,96 @@ test "a sender that lost an issue's id finds it after a restart, but isn't offer
       expect outbox.text_at("unconfirmed.{i}.title") == "The fete"
       expect outbox.text_at("unconfirmed.{i}.sent_at") == shown.text_at("sent_at")
     }
+  })
+}
+
+test "a confirmation is kept, can be repeated, and changes nothing else" {
+  with_server(() => {
+    (a, b, by) = (fete_issue(), fete_issue(), each(mailer(), writer()))
+    for issue in [b, a] { _ = send_issue(by, issue) }
+    (shown, manifest) = (writer().get(a).body, by.get("{a}/manifest").body)
+    for _ in 0..2 { expect by.post("{a}/mailed", "").status() == 204 }
+    power_loss()
+    start([])
+
+    expect in_outbox("issues").is_empty() and in_outbox("unconfirmed") == [b]
+    expect writer().get(a).json_at("mailed") == "true"
+    expect writer().get(a).body == shown.replace(`"mailed":false`, `"mailed":true`)
+    expect by.get("{a}/manifest").body == manifest
+    listed = contributor().get("/issues")
+    expect listed.json_at("issues.0.mailed") == "false"
+    expect listed.json_at("issues.1.mailed") == "true"
+  })
+}
+
+test "only a sent issue can be confirmed, and only by a sender or a writer" {
+  with_server(() => {
+    sender = mailer()
+    for issue in [new_issue(), fete_issue()] {
+      refusal = sender.post("{issue}/mailed", "")
+      expect refusal.status() == 409 and refusal.text_at("error") == "not_sent"
+      expect not writer().get(issue).contains("mailed")
+    }
+
+    expect not writer().get("/issues").contains("mailed")
+    expect sender.post("/issues/unknown/mailed", "").status() == 404
+
+    sent = fete_issue()
+    _ = send_issue(sender, sent)
+    expect contributor().post("{sent}/mailed", "").status() == 403
+    expect anonymous().post("{sent}/mailed", "").status() == 401
+    expect in_outbox("unconfirmed") == [sent]
+  })
+}
+
+test "confirmed or not, an issue is sent for good, and keeps its files through a cleanup" {
+  with_server(() => {
+    (Sample { issue, handout, .. }, is_confirmed) = (sample_issue(), each(false, true))
+    _ = writer().post("{issue}/approval", "")
+    sent = send_issue(writer(), issue)
+    if is_confirmed { _ = writer().post("{issue}/mailed", "") }
+
+    expect send_issue(writer(), issue).text_at("error") == "already_sent"
+    expect writer().delete("{issue}/approval").text_at("error") == "already_sent"
+    for refused in try_every_edit(issue, handout) { expect refused.text_at("error") == "not_draft" }
+    expect writer().post("{issue}/cleanup", "").int_at("versions_removed") == 1
+
+    expect writer().get("{issue}/manifest").body == sent.body
+    expect anonymous().get(link_path(sent)).body == "the handout ".repeat(500)
+    file = writer().get("{issue}/files/{sent.text_at("attachments.0.version_id")}")
+    expect file.body == "small photo ".repeat(50)
+    expect in_outbox("issues").is_empty() and in_outbox("unconfirmed").has(issue) != is_confirmed
+  })
+}
+
+test "whatever fails, an issue is in just one of the outbox's lists until it's confirmed" {
+  with_server(() => {
+    (issue, sender) = (fete_issue(), mailer())
+    sent = simulate(() => send_issue(sender, issue))
+    expect in_outbox("issues") + in_outbox("unconfirmed") == [issue]
+    if sent.end is :status(200) { expect in_outbox("unconfirmed") == [issue] }
+  })
+}
+
+test "whatever fails, an acknowledged confirmation is kept, and the issue isn't offered again" {
+  with_server(() => {
+    (issue, sender) = (fete_issue(), mailer())
+    _ = send_issue(sender, issue)
+    confirmed = simulate(() => sender.post("{issue}/mailed", ""))
+    if confirmed.end is :status(204) { expect in_outbox("unconfirmed").is_empty() }
+    expect in_outbox("issues").is_empty()
+  })
+}
+
+test "a confirmation that races a send only counts if it's acknowledged" {
+  with_server(() => {
+    (issue, sender) = (fete_issue(), mailer())
+    statuses = simulate(only: [], () => tasks.map_index(3, i => {
+      if i == 0 { return send_issue(sender, issue).status() }
+      writer().post("{issue}/mailed", "").status()
+    }))
+
+    expect statuses is [200, 204 | 409, 204 | 409]
+    expect in_outbox("unconfirmed").has(issue) != statuses.has(204)
   })
 }

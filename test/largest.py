@@ -37,6 +37,9 @@ def plan_largest_issue():
     [waiting] = call("GET", "/outbox")["issues"]
     assert waiting["room_bytes"] == 779  # That's one byte short of another step.
     assert call("POST", f"{issue}/send", {"own_bytes": 779}) == plans[0]
+    assert [it["id"] for it in call("GET", "/outbox")["unconfirmed"]] == [waiting["id"]]
+    fetch("POST", f"{issue}/mailed")
+    assert call("GET", "/outbox") == {"issues": [], "unconfirmed": []}
     assert call("POST", f"{issue}/cleanup")["versions_removed"] == ASSETS * (VERSIONS - 1)
 
 
