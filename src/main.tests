@@ -43,6 +43,17 @@ test "whatever fails, once a sender has a manifest, its link works after a clean
   })
 }
 
+test "a send that's retried after a confirmation gets the first reply, and doesn't undo it" {
+  with_server(() => {
+    issue = sample_issue().issue
+    _ = writer().post("{issue}/approval", "")
+    first = send_issue(once(writer(), "k"), issue)
+    _ = writer().post("{issue}/mailed", "")
+    expect send_issue(once(writer(), "k"), issue).body == first.body
+    expect writer().get(issue).json_at("mailed") == "true"
+  })
+}
+
 test "uploads that race for an asset's last places can't overfill it, and none is lost" {
   with_server(() => {
     issue = new_issue()
