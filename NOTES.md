@@ -10,7 +10,8 @@ None.
    score, and a plan is refused as too large only if none fits.
 3. Each asset appears exactly once, as an attachment or a link, and one that the writer marked is
    always attached.
-4. A link in a sent issue gives the same file forever. Nothing changes it or cleans it away.
+4. A sent issue's manifest and links never change, confirmed or not. A link gives the same file
+   forever, and nothing cleans it away.
 5. Only what the writer scored and approved goes out, and readers can't fetch anything else.
 6. A sent issue stays listed as unconfirmed until it's confirmed, through any restart, and is never
    offered for sending again.
@@ -46,4 +47,9 @@ None.
 - A download of HTML or a script is labeled as plain text, so that it can't run as part of this site.
 - An approved manifest keeps its links' addresses, even if `PUBLIC_URL` changes.
 - An approval gets 409 `changed` if the issue is edited while it's being planned.
+- `own_bytes` has the same range as `reserved_bytes`, and may be above the reserve. `send` refuses
+  with 400 first, then `not_approved` or `already_sent`, and only then `too_large`.
+- A `send` that's repeated with its `Idempotency-Key` gets the first reply, even once the issue is
+  confirmed. So that reply doesn't show that the issue still has to be mailed.
+- Confirming an issue that hasn't been sent gives 409 `not_sent`.
 - Nothing is cleaned away until a writer asks. A sent issue's attachments are kept forever too.

@@ -116,10 +116,16 @@ The proofs cover every input on which the code returns, and trust the server lib
   their version's.
 - An approved issue's assets don't change. It's sent with the manifest and the limit that it had.
 - A sent issue is never changed or removed, and its assets keep each version that it links or attaches.
+- The change that sends an issue also records it as unconfirmed, and no other change does. So a
+  confirmation is never undone.
 
 These are about each change, so they don't vouch for rows that an older release saved.
 
-**Proved of the functions behind two replies:**
+**Proved of the functions behind the replies:**
+- An approved issue passes `send`'s check of its size just when `own_bytes` and the rest of its mail
+  together fit its limit. The `room_bytes` that's worked out for an issue is the most that passes.
+- The outbox's `issues` has only approved issues, so never a sent one. Its `unconfirmed` has just the
+  ids that are recorded as unconfirmed.
 - A manifest as it's shown has just the plan's links and attachments, in order, with their version
   ids, hashes, scores and texts. It has the plan's boundary and closing, and its issue's title and
   limit. Its `message_bytes` is the sum of the parts in "Building the mail".
@@ -133,6 +139,11 @@ empty.
 **Only tested:**
 - That the routes save what was asked for, accept what's valid, preview the current plan, and send
   what those functions return, with the right files.
+- That `send` makes its check, with the size that it was given, and that a refusal gives the mail's
+  size. Nothing can check that `own_bytes` is true.
+- That an issue stays unconfirmed until `POST …/mailed`, through crashes and power losses, and what
+  `mailed` shows. That the outbox has every approved issue, and the order of its lists.
+- That data from before confirmations opens, with its sent issues counted as mailed.
 - That a version's hash, size and type are those of its upload.
 - That the manifest builds a valid mail, including the wording of `links_head` and `closing`.
 - That a link begins with `PUBLIC_URL`, and that its path reaches the download route.
