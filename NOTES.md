@@ -6,20 +6,29 @@ None.
 ## Rules that must always hold
 1. An issue is only sent if the sender's stated part and the rest of the mail together fit its limit,
    counting every encoded byte and line break. It's never refused for size if they do.
-2. A plan fits the limit, along with the reserve. No other selection that fits has a higher total
-   score, and a plan is refused as too large only if none fits.
+2. A plan fits the limit, along with the reserve and any text. No other selection that fits has a
+   higher total score, and a plan is refused as too large only if none fits.
 3. Each asset appears exactly once, as an attachment or a link, and one that the writer marked is
    always attached.
-4. A sent issue's manifest and links never change, confirmed or not. A link gives the same file
+4. A sent issue's manifest, mail and links never change, confirmed or not. A link gives the same file
    forever, and nothing cleans it away.
 5. Only what the writer scored and approved goes out, and readers can't fetch anything else.
 6. A sent issue stays listed as unconfirmed until it's confirmed, through any restart, and is never
    offered for sending again.
+7. The mail that's served has exactly `message_bytes` less `reserved_bytes` bytes.
+8. Readers get the subject and text that the writer approved, and nothing in those can add a header
+   or a part.
 
 ## Other rules
 - A link scores 0. Only attached versions count toward the total.
-- The limit is on the whole message. The sending program writes the mail's headers and the issue's
-  own text, so the writer reserves a number of bytes for those, which may be 0.
+- The limit is on the whole message, so the writer reserves a number of bytes, which may be 0, for
+  what the sending program writes. With a text, that's only its other headers, such as From and To.
+  Without one, it's all the headers and the first part.
+- A text's subject has 1 to 200 characters, with none below U+0020, nor U+007F. `plain` and `html`
+  each have 1 to 200,000 bytes of UTF-8. An `html` of null is the same as none.
+- Deleting the text of an issue that isn't a draft gives 409 `not_draft`, even if it has no text.
+- The mail is refused for its caller first (403, or a sender's `not_sent`), then with `no_text`, and
+  only then as the plan would be.
 - An unscored version never goes out. An asset with no scored version holds up its issue, since it
   can't be left out.
 - Of the selections with the highest score, the smallest message is chosen.
