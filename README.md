@@ -48,6 +48,7 @@ to `sent`, and only a draft can be edited. Below, `…` is `/issues/:id`, and `�
 | `POST /issues` | writer | Takes `title`, `limit_bytes` and `reserved_bytes` |
 | `PATCH …`, `DELETE …` | writer | Changes any of those, or deletes the draft and its files |
 | `GET /issues?from=&limit=`, `GET …` | contributor | Shows issues, newest first. Pass a page's `next` as `from`. A sent issue has `sent_at`, and `mailed`, which is true once it's confirmed |
+| `PUT …/text`, `GET`, `DELETE` | writer | Sets, shows or deletes the text, which is a `subject`, `plain` and an optional `html`. Without one, `GET` and `DELETE` give 404 `no_text` |
 | `POST …/assets/:name/versions?file_name=` | contributor | Adds the body as a version, with its `Content-Type` |
 | `GET …/assets`, `GET …/V` | contributor | Lists the assets, or downloads a version |
 | `DELETE …/V` | contributor | Deletes a version. For a contributor, it has to be their own, and unscored |

@@ -71,8 +71,9 @@ fn show(_: Contributor, request: Request, id: Str) -> IssueView {
 
 fn update(writer: Writer, request: Request, id: Str, patch: http.Patch<IssueForm>) -> Response {
   database.write(request, writer.caller, (state, _) => {
-    Issue { title, limit_bytes, reserved_bytes, .. } = state.draft(id)
-    issue = patch.applied_to(IssueForm { title, limit_bytes, reserved_bytes }).draft()
+    Issue { title, limit_bytes, reserved_bytes, text, .. } = state.draft(id)
+    form = patch.applied_to(IssueForm { title, limit_bytes, reserved_bytes })
+    issue = Issue { ..form.draft(), text }
     state.issues.put(id, issue)
     http.json_of(200, view(state, id, issue))
   })

@@ -16,10 +16,12 @@ import ./links
 import ./sending
 import ./state { database }
 import ./team
+import ./texts
 
 fn add_routes(edit router: http.Router<Text>) {
   team.add_routes(edit router)
   issues.add_routes(edit router)
+  texts.add_routes(edit router)
   assets.add_routes(edit router)
   approval.add_routes(edit router)
   sending.add_routes(edit router)

@@ -83,9 +83,9 @@ pub fn sample_issue() -> Sample {
   Sample { issue, small_photo, large_photo, handout }
 }
 
-// Returns the path of an approved issue that attaches a picture. With a reserve of 500, its message
-// has 8,495 of its 10,000 bytes, so the sender has room for 2,005.
-pub fn fete_issue() -> Text {
+// Returns the path of a draft that attaches a picture. With a reserve of 500, its message has 8,495
+// of its 10,000 bytes, so the sender has room for 2,005.
+pub fn fete_draft() -> Text {
   form = `{"title":"The fete","limit_bytes":10000,"reserved_bytes":500}`
   issue = "/issues/{writer().post("/issues", form).text_at("id")}"
   versions = "{issue}/assets/fete/versions"
@@ -93,11 +93,24 @@ pub fn fete_issue() -> Text {
     .with_header("content-type", "image/jpeg")
     .call_with_bytes("POST", "{versions}?file_name=fete.jpg", fete_picture())
   _ = give_score("{versions}/{upload.text_at("id")}", 80)
+  issue
+}
+
+// The same, approved.
+pub fn fete_issue() -> Text {
+  issue = fete_draft()
   _ = writer().post("{issue}/approval", "")
   issue
 }
 
 pub fn fete_picture() -> Text { "fete ".repeat(1140) }
+
+pub const fete_text = `{"subject":"Week 1","plain":"Dear reader,\nSee you at the fête.\n"}`
+
+pub fn put_text(issue: Str, subject: Str, plain: Str, html: Str? = none) -> Reply {
+  form = json.object().put("subject", subject).put("plain", plain).put("html", html)
+  writer().put("{issue}/text", form.finish())
+}
 
 // By default, the sender's own part just fills the reserve of a `new_issue`.
 pub fn send_issue(by: TestClient, issue: Str, own_bytes: Int = 100) -> Reply {
@@ -111,6 +124,8 @@ pub fn try_every_edit(issue: Str, version: Str) -> List<Reply> {
     post_file(writer(), issue, "handout", "another"),
     give_score(version, 1),
     require_attachment(issue, "handout"),
+    put_text(issue, "Hi", "Hi"),
+    writer().delete("{issue}/text"),
     writer().post("{issue}/approval", ""),
     writer().delete(version),
     writer().delete("{issue}/assets/handout"),

@@ -14,6 +14,13 @@ pub type Title = Text where 1 <= it.char_count() <= 200
 pub type Score = Int where 0 <= it <= 1000
 pub type ByteCount = Int where 0 <= it <= 1 << 40
 
+pub type Subject = Text
+  where 1 <= it.char_count() <= 200 and it.bytes.all(c => c >= ' ' and c != 127)
+
+pub type Body = Text where 1 <= it.size <= 200_000
+
+pub data IssueText { subject: Subject, plain: Body, html: Body? = none }
+
 // A manifest holds its own reference to each of its files, and the store keeps a file for as long
 // as any row does.
 pub type Stage = draft | approved(Manifest) | sent(manifest: Manifest, at: Moment)
@@ -26,12 +33,13 @@ pub fn Stage.word(self) -> Str {
   }
 }
 
-// `reserved_bytes` is the part of the limit that's kept for the mail's headers and its own text.
+// `reserved_bytes` is the part of the limit that's kept for what the sending program writes.
 pub data Issue {
   title: Title,
   limit_bytes: ByteCount,
   reserved_bytes: ByteCount,
   stage: Stage = :draft,
+  text: IssueText? = none,
 }
 
 pub fn Issue.manifest(self) -> Manifest? {
@@ -238,6 +246,10 @@ pub State is saved_state.Stored {
       })
 
       tx.guard_rule("only a writer scores, marks or approves", approves_nothing and keeps_choices)
+
+      keeps_text =
+        issues.all_changes(before.issues, (_, earlier, later) => earlier?.text == later?.text)
+      tx.guard_rule("only a writer changes a text", keeps_text)
 
       keeps_held = assets.all_changes(before.assets, (_, earlier, later) => {
         earlier?.is_held() != true or later?.is_held() == true

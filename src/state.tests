@@ -121,6 +121,7 @@ test "what's sent is what was approved" {
 
   larger = Issue { ..issue_at(sent()), limit_bytes: 2000 }
   expect broken_rule(approved(), state => state.issues.put("1", larger)) == rule
+  expect broken_rule(approved(), state => state.issues.put("1", issue_with_text(sent()))) == rule
 }
 
 test "an issue is unconfirmed when it's sent" {
@@ -166,4 +167,18 @@ test "only a writer scores, marks or approves" {
   expect broken_rule(:draft, role, state => state.set_map(scored[..1])) == rule
   expect broken_rule(:draft, role, state => state.assets.remove(("1", "map"))) == rule
   expect broken_rule(:draft, role, state => state.set_stage(approved())) == rule
+}
+
+fn issue_with_text(stage: Stage) -> Issue {
+  Issue { ..issue_at(stage), text: IssueText { subject: "Hi", plain: "Hi" } }
+}
+
+test "only a writer changes a text" {
+  changed = issue_with_text(:draft)
+  expect broken_rule(:draft, state => state.issues.put("1", changed)) is none
+  expect broken_rule(
+    :draft,
+    each(Role.contributor, Role.sender),
+    state => state.issues.put("1", changed),
+  ) == "only a writer changes a text"
 }
