@@ -56,7 +56,7 @@ to `sent`, and only a draft can be edited. Below, `…` is `/issues/:id`, and `�
 | `PATCH …/assets/:name`, `DELETE` | writer | Sets `must_attach`, or deletes the asset |
 | `GET …/plan` | writer | Previews the manifest |
 | `POST …/approval`, `DELETE` | writer | Saves the manifest, or makes the issue a draft again |
-| `GET /outbox` | sender | Lists the approved `issues` (`id`, `title`, `boundary`, `room_bytes`), and the sent ones that are `unconfirmed` (`id`, `title`, `sent_at`). Each list has the oldest issue first |
+| `GET /outbox` | sender | Lists the approved `issues` (`id`, `title`, `boundary`, `room_bytes`, `has_text`), and the sent ones that are `unconfirmed` (`id`, `title`, `sent_at`). Each list has the oldest issue first |
 | `POST …/send` | sender | Takes `own_bytes`. If the mail fits, marks the issue as sent, for good, and returns its manifest. It succeeds once |
 | `POST …/mailed` | sender | Confirms that a sent issue was mailed, for good. It may be repeated |
 | `GET …/manifest`, `GET …/files/:version_id` | sender | Gets a sent issue's manifest or files |

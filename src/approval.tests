@@ -1,8 +1,8 @@
 import tasks
 import server/scenarios { kill, Reply, start }
 import ./scene {
-  Sample, give_score, link_path, new_issue, post_file, try_every_edit, new_version,
-  require_attachment, sample_issue, send_issue, with_server, writer,
+  Sample, fete_draft, fete_text, put_text, give_score, link_path, new_issue, post_file,
+  try_every_edit, new_version, require_attachment, sample_issue, send_issue, with_server, writer,
 }
 
 with scenarios
@@ -81,7 +81,7 @@ test "an edit that races an approval is either refused or counted" {
 }
 
 // Each of these gives a sample issue another plan.
-type Edit = rescore | unscore | delete_version | delete_asset | raise_limit
+type Edit = rescore | unscore | delete_version | delete_asset | raise_limit | set_text
 
 fn Edit.send(self, sample: Sample) -> Reply {
   match self {
@@ -90,10 +90,11 @@ fn Edit.send(self, sample: Sample) -> Reply {
     :delete_version => writer().delete(sample.small_photo)
     :delete_asset => writer().delete("{sample.issue}/assets/handout")
     :raise_limit => writer().patch(sample.issue, `{"limit_bytes":100000}`)
+    :set_text => writer().put("{sample.issue}/text", fete_text)
   }
 }
 
-test "an approval that races a new score or a deletion never saves a stale plan" {
+test "an approval that races a new score, a text or a deletion never saves a stale plan" {
   with_server(() => {
     (sample, change) = (sample_issue(), each(Edit.all))
     earlier_plan = writer().get("{sample.issue}/plan").body
@@ -159,4 +160,56 @@ fn asset_names(manifest: Reply, list: Str) -> Text {
   List
     .filled_by(manifest.int_at("{list}.size"), i => manifest.text_at("{list}.{i}.asset"))
     .join(" ")
+}
+
+test "the plan counts the text that the issue has now" {
+  with_server(() => {
+    issue = fete_draft()
+    without_text = writer().get("{issue}/plan")
+    expect without_text.int_at("message_bytes") == 8495 and not without_text.contains("opening")
+
+    _ = put_text(issue, "Week 1", "Dear reader,\nSee you at the fête.\n", `<p class="a">Hi</p>`)
+    with_html = writer().get("{issue}/plan")
+    expect with_html.text_at("opening").size == 609 and with_html.int_at("message_bytes") == 9104
+    expect with_html.text_at("opening").contains("<p class=3D\"a\">Hi</p>\r\n")
+
+    _ = writer().put("{issue}/text", fete_text)
+    shown = writer().get("{issue}/plan")
+    expect shown.text_at("opening").size == 285 and shown.int_at("message_bytes") == 8780
+    expect shown.text_at("opening").contains("\r\n--{shown.text_at("boundary")}\r\n")
+    expect shown.text_at("opening")
+      .ends_with("quoted-printable\r\n\r\nDear reader,\r\nSee you at the f=C3=AAte.\r\n\r\n")
+
+    _ = writer().delete("{issue}/text")
+    expect writer().get("{issue}/plan").body == without_text.body
+  })
+}
+
+test "a picture is attached only if it fits beside the text" {
+  with_server(() => {
+    issue = fete_draft()
+    _ = writer().put("{issue}/text", fete_text)
+    for (limit, attached) in [(8780, 1), (8779, 0)] {
+      _ = writer().patch(issue, "\{\"limit_bytes\":{limit}}")
+      expect writer().get("{issue}/plan").int_at("attachments.size") == attached
+    }
+
+    _ = require_attachment(issue, "fete")
+    refusal = writer().get("{issue}/plan")
+    expect refusal.status() == 409 and refusal.text_at("error") == "too_large"
+    expect refusal.text_at("message").words().has("8780")
+    _ = writer().delete("{issue}/text")
+    expect writer().get("{issue}/plan").int_at("message_bytes") == 8495
+  })
+}
+
+test "a long text is counted as it's encoded" {
+  with_server(() => {
+    issue = new_issue(limit_bytes: 1_000_000)
+    _ = writer().patch(issue, `{"reserved_bytes":500}`)
+    form = `{"subject":"Week 1","plain":"` + `\u00e9`.repeat(100_000) + `"}`
+    expect writer().put("{issue}/text", form).status() == 204
+    shown = writer().get("{issue}/plan")
+    expect shown.text_at("opening").size == 624_241 and shown.int_at("message_bytes") == 624_781
+  })
 }

@@ -1,6 +1,7 @@
 // The exact form of an issue's mail, which is one multipart/mixed message:
 //
-//     the sending program's headers and the issue's text, ending in CR LF
+//     the sending program's headers
+//     the opening (opening.stet), or with no text, the sending program's own
 //     links_head, and a link_line for each link            (only if there are links)
 //     attachment_head, and the file in base64              (for each attachment)
 //     closing

@@ -37,7 +37,9 @@ pub fn serve(max_issue_bytes: Size) {
   port = settings.port("PORT") else 8080
   writers = config.tokens_from_env("WRITER_TOKENS")
   public_url = approval.public_url_from_env()
-  http_config = http.Config { max_body: 65_536, logged_params: ["id"] }
+
+  // A repeated `send` has to get its manifest again, which with the longest text is up to 1.8 MB.
+  http_config = http.Config { max_body: 65_536, max_kept_response: 2 << 20, logged_params: ["id"] }
 
   // A file's owner is its issue.
   files = attachments.Options { max_bytes_per_owner: max_issue_bytes }

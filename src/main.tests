@@ -54,6 +54,21 @@ test "a send that's retried after a confirmation gets the first reply, and doesn
   })
 }
 
+test "an approval or a send that's retried gets the first reply, even with the longest text" {
+  with_server(() => {
+    // The first makes the largest opening, and the second takes the most room in JSON.
+    body = each("é".repeat(100_000), "\n".repeat(200_000))
+    issue = new_issue(limit_bytes: 2_000_000)
+    _ = put_text(issue, "Week 1", body, body)
+    approved = once(writer(), "a").post("{issue}/approval", "")
+    expect approved.status() == 200 and approved.body.size > 1_248_000
+    expect once(writer(), "a").post("{issue}/approval", "").body == approved.body
+    for _ in 0..2 {
+      expect send_issue(once(writer(), "s"), issue).body == approved.body
+    }
+  })
+}
+
 test "uploads that race for an asset's last places can't overfill it, and none is lost" {
   with_server(() => {
     issue = new_issue()

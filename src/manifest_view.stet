@@ -16,6 +16,7 @@ pub data ManifestView is Json {
   message_bytes: Int,
   total_score: Int,
   boundary: Text,
+  opening: Text?,    // It's left out if the issue has no text.
   links_head: Text,  // It's empty if there are no links.
   links: List<LinkView>,
   attachments: List<AttachmentView>,
@@ -37,6 +38,7 @@ pub data AttachmentView {
 pub fn view(id: Str, issue: Issue, manifest: Manifest) -> ManifestView {
   claim result.id == id and result.title == issue.title and result.limit_bytes == issue.limit_bytes
   claim result.boundary == manifest.boundary and result.closing == manifest.frame.closing
+  claim (result.opening else "") == manifest.frame.opening and result.opening != ""
   claim result.links.is_empty() or result.links_head == manifest.frame.links_head
   claim result.message_bytes == size_of(manifest.frame, manifest.entries)
   claim result.message_bytes == result.size_when_built()
@@ -58,6 +60,7 @@ pub fn view(id: Str, issue: Issue, manifest: Manifest) -> ManifestView {
     message_bytes,
     total_score: selection.total_score(entries),
     boundary,
+    opening: if frame.opening.is_empty() { none } else { frame.opening },
     links_head: if links.is_empty() { "" } else { frame.links_head },
     links,
     attachments,
@@ -68,6 +71,7 @@ pub fn view(id: Str, issue: Issue, manifest: Manifest) -> ManifestView {
 // The reserve, and all that README.md has the sending program put after its own part.
 spec fn ManifestView.size_when_built(self) -> Int {
   @reserved_bytes
+    + (@opening?.size else 0)
     + @links_head.size
     + @links.sum(it => it.line.size)
     + @attachments.sum(it => it.size_when_built())

@@ -17,7 +17,7 @@ pub fn Manifest.added_bytes(self) -> Int { @frame.message_bytes(@entries) - @fra
 pub type Refusal = unscored(asset: Text) | too_large(smallest_bytes: Int)
 
 // A link's address is `links_url` and then the version's id.
-pub data Context { boundary: Text, links_url: Text }
+pub data Context { boundary: Text, links_url: Text, opening: Text }
 
 pub fn plan(issue: Issue, assets: [(Text, Asset)], context: Context) -> Manifest {
   claim if succeeds {
@@ -60,10 +60,11 @@ pub fn plan(issue: Issue, assets: [(Text, Asset)], context: Context) -> Manifest
 }
 
 fn frame_for(issue: Issue, context: Context) -> Frame {
-  claim result.reserved_bytes == issue.reserved_bytes
+  claim result.reserved_bytes == issue.reserved_bytes and result.opening == context.opening
 
   Frame {
     reserved_bytes: issue.reserved_bytes,
+    opening: context.opening,
     links_head: mail.links_head(context.boundary),
     closing: mail.closing(context.boundary),
   }

@@ -7,7 +7,7 @@ fn sized(id: Str, bytes: Int, score: Score?) -> Version {
 
 fn plan_within(limit_bytes: Int, assets: [(Text, Asset)]) -> Manifest {
   issue = Issue { title: "Week 1", limit_bytes, reserved_bytes: 100 }
-  plan(issue, assets, Context { boundary: "B", links_url: "/" })
+  plan(issue, assets, Context { boundary: "B", links_url: "/", opening: "" })
 }
 
 // Each entry as its version's id, or a link's address.

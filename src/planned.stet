@@ -2,6 +2,7 @@
 // this type carries what's proved of its answer into the change that saves it.
 import ./links
 import ./mail
+import ./opening
 import ./plan { Context, covers, Manifest }
 import ./selection { Entry, is_as_good, size_of }
 import ./state { Asset, Issue }
@@ -24,7 +25,12 @@ pub type Planned {
   }
 
 pub fn Planned.new(id: Str, issue: Issue, assets: [(Text, Asset)], public_url: Str) -> Planned {
-  context = Context { boundary: mail.boundary(id), links_url: links.url_prefix(public_url, id) }
+  context = Context {
+    boundary: mail.boundary(id),
+    links_url: links.url_prefix(public_url, id),
+    opening: if issue.text is some(text) { opening.encode(id, text) } else { "" },
+  }
+
   Planned { id, issue, assets, manifest: plan.plan(issue, assets, context), context }
 }
 

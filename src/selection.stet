@@ -31,18 +31,18 @@ pub Entry is knapsack.Item {
   }
 }
 
-// The parts of a message that belong to no one asset.
-pub data Frame { reserved_bytes: Size, links_head: Text, closing: Text }
+// The parts of a message that belong to no one asset. `opening` is empty if the issue has no text.
+pub data Frame { reserved_bytes: Size, links_head: Text, closing: Text, opening: Text = "" }
 
 pub fn Frame.message_bytes(self, entries: [Entry]) -> Int {
   claim result == size_of(self, entries)
 
   links_head_bytes = if entries.any(it => it.is_link()) { @links_head.size } else { 0 }
-  @reserved_bytes + links_head_bytes + entries.sum(it => it.bytes()) + @closing.size
+  @reserved_bytes + @opening.size + links_head_bytes + entries.sum(it => it.bytes()) + @closing.size
 }
 
 pub spec fn size_of(frame: Frame, entries: [Entry]) -> Int {
-  around = frame.reserved_bytes + frame.closing.size
+  around = frame.reserved_bytes + frame.opening.size + frame.closing.size
   if any entry in entries { entry.is_link() } {
     around + frame.links_head.size + bytes_of(entries)
   } else {
@@ -76,7 +76,7 @@ pub fn choose(options: [List<Entry>], frame: Frame, limit_bytes: Size) -> List<E
 
   // The links' head is paid for once, and only if there's a link. So a message without links has
   // more room, and is solved for separately.
-  room = limit_bytes - frame.reserved_bytes - frame.closing.size
+  room = limit_bytes - frame.reserved_bytes - frame.opening.size - frame.closing.size
   with_links = knapsack.best(options, room - frame.links_head.size)
   without_links = knapsack.best(attachments_only(options), room)
   match (with_links, without_links) {

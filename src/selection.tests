@@ -11,8 +11,8 @@ fn entry(is_link: Bool, score: Score, text_bytes: Int, file_bytes: Int) -> Entry
   }
 }
 
-fn frame_with_head(bytes: Int) -> Frame {
-  Frame { reserved_bytes: 7, links_head: "h".repeat(bytes), closing: "end" }
+fn frame_with_head(bytes: Int, opening: Str = "") -> Frame {
+  Frame { reserved_bytes: 7, opening, links_head: "h".repeat(bytes), closing: "end" }
 }
 
 test "a message without links doesn't pay for their head" {
@@ -27,8 +27,8 @@ type DrawnOptions = List<Drawn> where 1 <= it.size <= 3
 type DrawnAssets = List<DrawnOptions> where it.size <= 4
 
 // Returns the score and the message's size for every selection, by really encoding each file.
-fn all_messages(assets: DrawnAssets, head_bytes: Int) -> List<(Int, Int)> {
-  var totals: List<(Int, Int, Bool)> = [(0, 7 + 3, false)]
+fn all_messages(assets: DrawnAssets, head_bytes: Int, opening_bytes: Int) -> List<(Int, Int)> {
+  var totals: List<(Int, Int, Bool)> = [(0, 7 + opening_bytes + 3, false)]
   for options in assets {
     totals = totals.flat_map(((score, bytes, has_link)) => options.map(it => {
       encoded = if it.is_link { "" } else { mail.base64_lines("x".repeat(it.file_bytes)) }
@@ -44,12 +44,13 @@ fn all_messages(assets: DrawnAssets, head_bytes: Int) -> List<(Int, Int)> {
 test "it agrees with trying every message, at one's exact size and a byte below" (
   assets: DrawnAssets,
   head_bytes: u8,
+  opening_bytes: u8,
   pick: u8,
 ) {
   options =
     assets.map(drawn => drawn.map(it => entry(it.is_link, it.score, it.text_bytes, it.file_bytes)))
-  frame = frame_with_head(head_bytes)
-  messages = all_messages(assets, head_bytes)
+  frame = frame_with_head(head_bytes, "o".repeat(opening_bytes))
+  messages = all_messages(assets, head_bytes, opening_bytes)
   expect smallest_message(options, frame) == messages.map(it => it.1).min()
 
   exact = messages[Int(pick) % messages.size].1

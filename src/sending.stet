@@ -22,7 +22,7 @@ pub fn add_routes(edit router: http.Router<Text>) {
   router.stream("GET /issues/:id/files/:version_id", download)
 }
 
-data Waiting is Json { id: Text, title: Text, boundary: Text, room_bytes: Int }
+data Waiting is Json { id: Text, title: Text, boundary: Text, room_bytes: Int, has_text: Bool }
 data Unconfirmed is Json { id: Text, title: Text, sent_at: Moment }
 data Outbox is Json { issues: List<Waiting>, unconfirmed: List<Unconfirmed> }
 
@@ -47,6 +47,7 @@ fn outbox_of(state: State) -> Outbox {
 
 fn view_waiting(id: Str, issue: Issue) -> Waiting {
   claim result.id == id and result.title == issue.title
+  claim result.has_text == (issue.text is not none)
   claim issue.stage is :approved(manifest)
     and result.boundary == manifest.boundary
     and every own_bytes: ByteCount {
@@ -55,7 +56,13 @@ fn view_waiting(id: Str, issue: Issue) -> Waiting {
 
   :approved(manifest) = issue.stage else panic("only approved issues are waiting")
   room_bytes = issue.limit_bytes - manifest.added_bytes()
-  Waiting { id, title: issue.title, boundary: manifest.boundary, room_bytes }
+  Waiting {
+    id,
+    title: issue.title,
+    boundary: manifest.boundary,
+    room_bytes,
+    has_text: issue.text is not none,
+  }
 }
 
 fn view_unconfirmed(state: State, id: Str) -> Unconfirmed {
@@ -64,7 +71,8 @@ fn view_unconfirmed(state: State, id: Str) -> Unconfirmed {
   Unconfirmed { id, title: issue.title, sent_at }
 }
 
-// `own_bytes` is the size of the mail's headers and the issue's text, which the sender writes.
+// `own_bytes` is the size of what the sender writes. That's headers such as From and To, and the
+// first part too if the issue has no text.
 data SendForm is Json { own_bytes: ByteCount }
 
 // This succeeds only once, so that two senders don't both mail an issue.

@@ -3,8 +3,8 @@ import tasks
 import server/scenarios { anonymous, kill, power_loss, Reply, start }
 import ./mail
 import ./scene {
-  contributor, fete_issue, fete_picture, give_score, new_version, link_path, send_issue, mailer,
-  new_issue, Sample, sample_issue, try_every_edit, with_server, writer,
+  contributor, fete_draft, fete_text, fete_issue, fete_picture, give_score, new_version, link_path,
+  send_issue, mailer, new_issue, Sample, sample_issue, try_every_edit, with_server, writer,
 }
 
 with scenarios
@@ -164,6 +164,7 @@ test "the outbox gives the boundary and the room, all of which a sender may use"
     (issue, sender) = (fete_issue(), mailer())
     (approved, outbox) = (writer().get("{issue}/plan"), sender.get("/outbox"))
     expect outbox.int_at("issues.0.room_bytes") == 2005
+    expect outbox.json_at("issues.0.has_text") == "false"
     expect outbox.text_at("issues.0.boundary") == approved.text_at("boundary")
 
     expect_too_large(send_issue(sender, issue, 2006), 10_001)
@@ -171,6 +172,21 @@ test "the outbox gives the boundary and the room, all of which a sender may use"
     sent = send_issue(sender, issue, 2005)
     expect sent.status() == 200 and sent.body == approved.body
     expect sent.int_at("reserved_bytes") == 500 and sent.int_at("message_bytes") == 8495
+  })
+}
+
+test "a text comes out of the sender's room" {
+  with_server(() => {
+    (issue, sender) = (fete_draft(), mailer())
+    _ = writer().put("{issue}/text", fete_text)
+    (approved, outbox) = (writer().post("{issue}/approval", ""), sender.get("/outbox"))
+    expect outbox.json_at("issues.0.has_text") == "true"
+    expect outbox.int_at("issues.0.room_bytes") == 1720
+
+    expect_too_large(send_issue(sender, issue, 1721), 10_001)
+    sent = send_issue(sender, issue, 1720)
+    expect sent.status() == 200 and sent.body == approved.body
+    expect sent.text_at("opening").size == 285
   })
 }
 
