@@ -26,9 +26,13 @@ None.
   Without one, it's all the headers and the first part.
 - A text's subject has 1 to 200 characters, with none below U+0020, nor U+007F. `plain` and `html`
   each have 1 to 200,000 bytes of UTF-8. An `html` of null is the same as none.
+- A text's request may have 4 MiB, which holds any valid text with every character escaped. A larger
+  one gets 413.
 - Deleting the text of an issue that isn't a draft gives 409 `not_draft`, even if it has no text.
 - The mail is refused for its caller first (403, or a sender's `not_sent`), then with `no_text`, and
   only then as the plan would be.
+- If a version is deleted while a writer is fetching a draft's mail that attaches it, the fetch may
+  get 503, or be cut off short of its Content-Length. It never mixes two plans.
 - An unscored version never goes out. An asset with no scored version holds up its issue, since it
   can't be left out.
 - Of the selections with the highest score, the smallest message is chosen.

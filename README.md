@@ -60,6 +60,7 @@ to `sent`, and only a draft can be edited. Below, `…` is `/issues/:id`, and `�
 | `POST …/send` | sender | Takes `own_bytes`. If the mail fits, marks the issue as sent, for good, and returns its manifest. It succeeds once |
 | `POST …/mailed` | sender | Confirms that a sent issue was mailed, for good. It may be repeated |
 | `GET …/manifest`, `GET …/files/:version_id` | sender | Gets a sent issue's manifest or files |
+| `GET …/mail` | sender | Gets the finished mail, as `message/rfc822`, or 404 `no_text`. A sender gets 409 `not_sent` until the issue is sent. A writer may fetch it at any stage, and a draft's follows its plan |
 | `POST …/cleanup` | writer | Deletes the versions that a sent issue didn't use |
 | `GET /files/:id/:version_id` | anyone | A reader's download link |
 

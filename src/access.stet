@@ -58,6 +58,8 @@ pub Sender is verbs.Caller<Text> {
   }
 }
 
+pub fn Sender.is_writer(self) -> Bool { @caller.role == Role.writer.rank }
+
 // A contributor may take back their own upload, until a writer has scored it.
 pub fn may_delete(tx: Tx, version: Version) -> Bool {
   tx.role == Role.writer.rank or (version.uploader_id == tx.user_id and version.score is none)

@@ -5,13 +5,15 @@ import server/http { Request, Response }
 import server/verbs { Verbs }
 import ./access { Writer }
 import ./manifest_view { ManifestView }
-import ./plan { Refusal }
+import ./plan { Manifest, Refusal }
 import ./planned { Planned }
 import ./state { Asset, database, Issue }
 
+// Planning the largest issue takes about a second.
+pub const planning = http.Options { cpu: 10s }
+
 pub fn add_routes(edit router: http.Router<Text>) {
-  // Planning the largest issue takes about a second.
-  router.with(http.Options { cpu: 10s }, group => {
+  router.with(planning, group => {
     group.read("GET /issues/:id/plan", preview)
     group.write("POST /issues/:id/approval", approve)
   })
@@ -36,8 +38,16 @@ pub fn public_url_from_env() -> PublicUrl {
 
 fn preview(_: Writer, request: Request, id: Str) -> ManifestView {
   (issue, assets) = database.read(request, state => (state.issue(id), state.assets_of(id)))
-  manifest = issue.manifest() else plan_draft(request, id, issue, assets).manifest
-  manifest_view.view(id, issue, manifest)
+  manifest_view.view(id, issue, current_manifest(request, id, issue, assets))
+}
+
+pub fn current_manifest(
+  request: Request,
+  id: Str,
+  issue: Issue,
+  assets: [(Text, Asset)],
+) -> Manifest {
+  issue.manifest() else plan_draft(request, id, issue, assets).manifest
 }
 
 fn approve(writer: Writer, request: Request, id: Str) -> Response {

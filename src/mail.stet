@@ -10,7 +10,7 @@
 import ./names { MediaType, Name }
 
 // A line of 76 characters, which is the longest that MIME allows, holds this many bytes.
-const bytes_per_line = 57
+pub const bytes_per_line = 57
 
 // The size of a file in base64, with CR LF after each line, including the last.
 pub fn encoded_size(file_bytes: Size) -> Int {

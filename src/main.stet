@@ -11,6 +11,7 @@ import server/saved_state
 import ./access
 import ./approval
 import ./assets
+import ./finished_mail
 import ./issues
 import ./links
 import ./sending
@@ -25,6 +26,7 @@ fn add_routes(edit router: http.Router<Text>) {
   assets.add_routes(edit router)
   approval.add_routes(edit router)
   sending.add_routes(edit router)
+  finished_mail.add_routes(edit router)
   links.add_routes(edit router)
   router.health("/healthz", () => true)
 }

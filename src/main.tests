@@ -136,7 +136,7 @@ fn set_up_team(name: Str) -> Customer {
       (carl, "/issues/:id/assets/:name/versions/:version_id/score"),
       (
         sender,
-        "/* except /outbox /issues/:id/send /issues/:id/mailed /issues/:id/manifest /issues/:id/files/* /files/* /healthz",
+        "/* except /outbox /issues/:id/send /issues/:id/mailed /issues/:id/manifest /issues/:id/mail /issues/:id/files/* /files/* /healthz",
       ),
     ],
     leavers: [(leaver, writer().new_request("DELETE", key, ""))],

@@ -43,6 +43,6 @@ fn delete(writer: Writer, request: Request, id: Str) -> Response {
   })
 }
 
-fn text_of(issue: Issue) -> IssueText {
+pub fn text_of(issue: Issue) -> IssueText {
   issue.text else fail error.new(404, "the issue has no text", code: "no_text")
 }
