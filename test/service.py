@@ -19,12 +19,16 @@ def start():
     return server
 
 
-def fetch(method, path, body=None, content_type="application/json", token=WRITER):
+def open_reply(method, path, body=None, content_type="application/json", token=WRITER):
     headers = {"Content-Type": content_type}
     if token:
         headers["Authorization"] = f"Bearer {token}"
     request = urllib.request.Request(URL + path, body, headers, method=method)
-    with urllib.request.urlopen(request, timeout=60) as reply:
+    return urllib.request.urlopen(request, timeout=60)
+
+
+def fetch(method, path, body=None, content_type="application/json", token=WRITER):
+    with open_reply(method, path, body, content_type, token) as reply:
         return reply.read()
 
 
@@ -36,6 +40,11 @@ def call(method, path, value=None, token=WRITER):
 def new_issue(limit_bytes, reserved_bytes):
     form = {"title": "Week 1", "limit_bytes": limit_bytes, "reserved_bytes": reserved_bytes}
     return "/issues/" + call("POST", "/issues", form)["id"]
+
+
+def set_text(issue, subject, plain, html=None):
+    text = {"subject": subject, "plain": plain, "html": html}
+    fetch("PUT", f"{issue}/text", json.dumps(text).encode())
 
 
 def add_version(issue, asset, contents, score):
