@@ -1,7 +1,7 @@
 // The opening of an issue's mail: its subject, its MIME headers and the part that has its text.
 import codec
 import ./mail
-import ./state { IssueText }
+import ./state { IssueText, Subject }
 
 // A word that holds this many bytes has 64 characters, so it fits on a line after "Subject: ".
 const bytes_per_word = 39
@@ -40,23 +40,48 @@ fn text_part(media_type: Str, body: Str) -> Text {
 }
 
 // A mail reader would decode what follows "=?", and drop a space at either end.
-fn encode_subject(subject: Str) -> Text {
+fn encode_subject(subject: Subject) -> Text {
+  claim stays_in_its_header(result)
+
   if subject.is_ascii()
       and not (subject.contains("=?") or subject.starts_with(" ") or subject.ends_with(" ")) {
     return subject
   }
 
-  var words = List<Text>(), rest = subject
+  var words = "", rest = subject[..]
   while not rest.is_empty() {
+    invariant stays_in_its_header(words)
+
+    if not words.is_empty() { words.add("\r\n ") }
     word = rest.first_bytes(bytes_per_word)
-    words.push("=?utf-8?B?{codec.base64(word)}?=")
+    words.add("=?utf-8?B?{codec.base64(word)}?=")
     rest = rest[word.size..]
   }
 
-  words.join("\r\n ")
+  words
+}
+
+// A header goes on for as long as each new line begins with a space.
+spec fn stays_in_its_header(value: [u8]) -> Bool {
+  every at in 0..value.size {
+    match value[at] {
+      '\r' => value.get(at + 1) == '\n'
+      '\n' => value.get(at + 1) == ' '
+      else => 32 <= value[at] <= 126
+    }
+  }
+}
+
+// Both of the mail's boundaries begin with "=_".
+spec fn has_no_boundary(text: [u8]) -> Bool {
+  every at in 0..text.size {
+    if text[at] == '=' { at + 1 < text.size and text[at + 1] != '_' }
+  }
 }
 
 fn quoted_printable(text: [u8]) -> Text {
+  claim has_no_boundary(result)
+
   var encoded = "", line_size = 0
   for at, byte in text {
     if byte == '\n' {

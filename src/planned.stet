@@ -25,6 +25,14 @@ pub type Planned {
   }
 
 pub fn Planned.new(id: Str, issue: Issue, assets: [(Text, Asset)], public_url: Str) -> Planned {
+  // As a claim of the type, this would stop the proof of State.rules, which is about any Planned.
+  claim if succeeds {
+    result.id == id
+      and result.issue == issue
+      and result.manifest.frame.opening
+        == if issue.text is some(text) { opening.encode(id, text) } else { "" }
+  }
+
   context = Context {
     boundary: mail.boundary(id),
     links_url: links.url_prefix(public_url, id),

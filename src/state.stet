@@ -277,6 +277,7 @@ spec fn State.has_best_manifest(self, id: Str, issue: Issue) -> Bool {
       and manifest == it.manifest
       and issue.limit_bytes == it.issue.limit_bytes
       and issue.reserved_bytes == it.issue.reserved_bytes
+      and issue.text == it.issue.text
       and @has_just_these_assets(id, it.assets)
   }
 }
