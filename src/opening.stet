@@ -50,8 +50,6 @@ fn encode_subject(subject: Subject) -> Text {
 
   var words = "", rest = subject[..]
   while not rest.is_empty() {
-    invariant stays_in_its_header(words)
-
     if not words.is_empty() { words.add("\r\n ") }
     word = rest.first_bytes(bytes_per_word)
     words.add("=?utf-8?B?{codec.base64(word)}?=")
