@@ -1,8 +1,9 @@
 # Newsletter attachment budget
 
 An HTTP service that stores several sizes of each newsletter asset, and chooses which to attach or
-link so that an issue fits its size limit. Contributors upload, a writer scores and approves, and a
-separate program sends. One server is for one newsletter.
+link so that an issue fits its size limit. Contributors upload, a writer adds the text, scores and
+approves, and a separate program fetches the finished mail and sends it. One server is for one
+newsletter.
 
 ## Running it
 Build it with `stet build`, which writes tmp/main. Then:
@@ -20,19 +21,23 @@ Build it with `stet build`, which writes tmp/main. Then:
 | `HOSTS` | The host names that it answers to, including the one in `PUBLIC_URL`, or else every link gives 421 |
 | `STET_BEHIND_PROXY` | Set it to `https` behind a TLS proxy, so that a busy server can tell readers apart |
 
-This takes one picture from upload to sending:
+This takes a text and a picture from a draft to a finished mail:
 
     api() { path=$1; shift; curl -sS -H "Authorization: Bearer $WRITER" "127.0.0.1:8080$path" "$@"; }
     id_of() { cut -d '"' -f 4; }
     head -c 90000 /dev/urandom > fete.jpg
 
-    issue=/issues/$(api /issues --json '{"title":"Week 1","limit_bytes":100000,"reserved_bytes":8000}' | id_of)
+    issue=/issues/$(api /issues --json '{"title":"Week 1","limit_bytes":100000,"reserved_bytes":500}' | id_of)
+    api $issue/text -X PUT --json '{"subject":"Week 1","plain":"Dear reader,\nSee you at the fête.\n"}'
     versions=$issue/assets/fete/versions
     version=$(api "$versions?file_name=fete.jpg" -H 'Content-Type: image/jpeg' --data-binary @fete.jpg | id_of)
     api $versions/$version/score -X PUT --json '{"score":80}'
     api $issue/plan    # It's a link, since 90,000 bytes encode to 123,158.
+    api $issue/mail    # A writer can read it before approving it.
     api $issue/approval -X POST
-    api $issue/send --json '{"own_bytes":3000}'
+    printf 'From: news@example.com\r\nTo: reader@example.com\r\n' > week1.eml
+    api $issue/send --json "{\"own_bytes\":$(wc -c < week1.eml)}"
+    api $issue/mail >> week1.eml
     api $issue/mailed -X POST    # A sending program does this once the mail has gone.
     curl -sS 127.0.0.1:8080/files/${issue#/issues/}/$version | cmp - fete.jpg
 
@@ -48,7 +53,7 @@ to `sent`, and only a draft can be edited. Below, `…` is `/issues/:id`, and `�
 | `POST /issues` | writer | Takes `title`, `limit_bytes` and `reserved_bytes` |
 | `PATCH …`, `DELETE …` | writer | Changes any of those, or deletes the draft and its files |
 | `GET /issues?from=&limit=`, `GET …` | contributor | Shows issues, newest first. Pass a page's `next` as `from`. A sent issue has `sent_at`, and `mailed`, which is true once it's confirmed |
-| `PUT …/text`, `GET`, `DELETE` | writer | Sets, shows or deletes the text, which is a `subject`, `plain` and an optional `html`. Without one, `GET` and `DELETE` give 404 `no_text` |
+| `PUT …/text`, `GET`, `DELETE` | writer | Sets, shows or deletes the text, which is a `subject` of up to 200 characters, and `plain` and an optional `html` of up to 200,000 bytes each. Without one, `GET` and `DELETE` give 404 `no_text` |
 | `POST …/assets/:name/versions?file_name=` | contributor | Adds the body as a version, with its `Content-Type` |
 | `GET …/assets`, `GET …/V` | contributor | Lists the assets, or downloads a version |
 | `DELETE …/V` | contributor | Deletes a version. For a contributor, it has to be their own, and unscored |
@@ -70,29 +75,38 @@ write safely, send an `Idempotency-Key` header.
 
 ## Sending an issue
 The sending program finds an issue in the outbox's `issues`, builds and measures its own part, and
-takes two steps:
+takes these steps. If the issue `has_text`, its own part is only headers such as From and To.
 
 1. `POST …/send` with that size as `own_bytes`. This gives the manifest, makes the links work, and
    moves the issue to `unconfirmed`. It's never in `issues` again.
-2. `POST …/mailed`, once the mail has gone. This takes it out of `unconfirmed`.
+2. `GET …/mail`, and put its own part in front. Discard a download that's short of its Content-Length,
+   and fetch it again. Without a text, build the mail from the manifest instead, as below.
+3. `POST …/mailed`, once the mail has gone. This takes it out of `unconfirmed`.
+
+A sending program that ignores `has_text` would mail its own text in place of the approved one, so
+update it before any issue gets a text.
 
 **An unconfirmed issue may or may not have reached readers,** since a sender can crash before it mails
-one, or just after. So check your mail server's records. If it didn't go, `GET …/manifest` gives the
-manifest again. Issues that were sent before there were confirmations count as mailed.
+one, or just after. So check your mail server's records. If it didn't go, the mail and the manifest
+can be fetched again. Issues that were sent before there were confirmations count as mailed.
 
 ## Building the mail
-The sending program joins these, as `build_mail` in test/mail.py does:
+A mail has these parts. With a text, `GET …/mail` gives 2 to 5, joined. Without one, the sending
+program joins them, as `build_mail` in test/mail.py does.
 
-1. Its own headers, for a multipart/mixed message with the issue's `boundary`, and its own first
-   part, ending in CR LF. Their size is `own_bytes`, with an allowance for any headers that relays
-   will add.
-2. `links_head`, and each link's `line`.
-3. Each attachment's `head`, and its file in base64, in lines of 76 characters that each end in CR LF.
-4. `closing`.
+1. The sending program's own headers, each ending in CR LF. Without a text, those include the ones for
+   a multipart/mixed message with the issue's `boundary`, and its own first part follows, ending in
+   CR LF. Their size is `own_bytes`, with an allowance for any headers that relays will add.
+2. `opening`, which a manifest has only if there's a text. It has the Subject, MIME-Version and
+   Content-Type headers, and then the text in quoted-printable, with CR LF for each LF or CR LF. With
+   `html`, that's a multipart/alternative part, with `plain` first.
+3. `links_head`, and each link's `line`.
+4. Each attachment's `head`, and its file in base64, in lines of 76 characters that each end in CR LF.
+5. `closing`.
 
-`message_bytes` is `reserved_bytes` plus the exact size of 2, 3 and 4.
+`message_bytes` is `reserved_bytes` plus the exact size of 2 to 5.
 
-The outbox's `room_bytes` is `limit_bytes` less those three, so it's the reserve and whatever the plan
+The outbox's `room_bytes` is `limit_bytes` less those four, so it's the reserve and whatever the plan
 left unused. If `own_bytes` is larger, `send` gives 409 `too_large`, with the size that the mail would
 have had. The issue stays approved, so a writer can reopen it and reserve more.
 
@@ -106,17 +120,25 @@ The proofs cover every input on which the code returns, and trust the server lib
   attached. A link is to the highest-scored version, with ties broken as NOTES.md says.
 - An attachment's head has its version's type and file name. A link's line has its asset's name and
   its address, which ends in its version's id.
-- A plan's size is within the limit, counting those texts, and each attached file as base64 in
-  76-character lines with every CR LF.
+- A plan's size is within the limit, counting the opening, those texts, and each attached file as
+  base64 in 76-character lines with every CR LF.
 - No other such selection that fits has a higher score, or the same score in a smaller message.
 - A plan is only refused if none fits. The refusal names an asset with no scored version, or gives
   exactly the smallest limit that would be enough.
 
+**Proved of the opening** (src/opening.stet and src/planned.stet):
+- A plan's opening is what the encoder makes of the text that it was planned from, and with no text
+  there's none.
+- An encoded subject has only printable ASCII and line breaks that are followed by a space, so it
+  can't start another header.
+- An encoded `plain` or `html` never has `=_`, with which both boundaries begin, so it can't start
+  another part. The layout around them, and that they decode to what was given, are only tested.
+
 **Proved of every route that saves anything** (`State.rules` in src/state.stet):
-- An approval saves such a plan, for the issue's limit, reserve and assets as they are at that moment.
-  Its entries are in the order of their names, and its links end in `/files/`, that issue's id and
-  their version's.
-- An approved issue's assets don't change. It's sent with the manifest and the limit that it had.
+- An approval saves such a plan, for the issue's limit, reserve, text and assets as they are at that
+  moment. Its entries are in the order of their names, and its links end in `/files/`, that issue's id
+  and their version's.
+- An approved issue's assets don't change. It's sent with the manifest, text and limit that it had.
 - A sent issue is never changed or removed, and its assets keep each version that it links or attaches.
 - The change that sends an issue also records it as unconfirmed, and no other change does. So a
   confirmation is never undone.
@@ -127,16 +149,22 @@ These are about each change, so they don't vouch for rows that an older release 
 - An approved issue passes `send`'s check of its size just when `own_bytes` and the rest of its mail
   together fit its limit. The `room_bytes` that's worked out for an issue is the most that passes.
 - The outbox's `issues` has only approved issues, so never a sent one. Its `unconfirmed` has just the
-  ids that are recorded as unconfirmed.
+  ids that are recorded as unconfirmed. The `has_text` that's worked out for an issue is true just if
+  it has one.
+- The check before a mail is served passes just if the issue has a text, and either it's sent or the
+  caller counts as a writer.
 - A manifest as it's shown has just the plan's links and attachments, in order, with their version
-  ids, hashes, scores and texts. It has the plan's boundary and closing, and its issue's title and
-  limit. Its `message_bytes` is the sum of the parts in "Building the mail".
+  ids, hashes, scores and texts. It has the plan's boundary, opening and closing, and its issue's
+  title and limit. Its `message_bytes` is the sum of the parts in "Building the mail".
 - A reader's link finds the versions that a sent issue links, and no others. Any other link is refused
   just as a server with no data would refuse it. That says nothing of how long a reply takes.
 
 **Checked on every change, and not proved:** a version arrives with no score, its file is never
-replaced, and only a writer scores, marks, approves, or deletes an asset that's marked or was left
-empty.
+replaced, and only a writer changes a text, scores, marks, approves, or deletes an asset that's marked
+or was left empty.
+
+**Checked on every download, and not proved:** a mail has exactly `message_bytes` less `reserved_bytes`
+bytes, or else it's broken off.
 
 **Only tested:**
 - That the routes save what was asked for, accept what's valid, preview the current plan, and send
@@ -145,7 +173,12 @@ empty.
   size. Nothing can check that `own_bytes` is true.
 - That an issue stays unconfirmed until `POST …/mailed`, through crashes and power losses, and what
   `mailed` shows. That the outbox has every approved issue, and the order of its lists.
-- That data from before confirmations opens, with its sent issues counted as mailed.
+- That data from before confirmations opens, with its sent issues counted as mailed, and that data
+  from before texts shows the same manifests.
+- That the opening has the exact layout and encoding, and that mail parsers get the subject and text
+  back, with no other header or part.
+- That `GET …/mail` joins the manifest's parts, and gives a sent issue the same bytes after cleanups,
+  restarts and a new `PUBLIC_URL`.
 - That a version's hash, size and type are those of its upload.
 - That the manifest builds a valid mail, including the wording of `links_head` and `closing`.
 - That a link begins with `PUBLIC_URL`, and that its path reaches the download route.
@@ -154,4 +187,5 @@ empty.
 - The limits on assets, versions and sizes. The largest issue is planned in about a second.
 
 `stet prove --thorough` and `stet test --thorough --scripts` run all of this, except that they try the
-limit on an issue's files at a small size. After `stet build`, slow/full_issue.py tries it at 8 GiB.
+limit on an issue's files at a small size. After `stet build`, slow/full_issue.py tries it at 8 GiB,
+and fetches that issue's mail of 11.8 GB. Measured by hand, the service's memory peaked at 32 MB.
