@@ -83,6 +83,13 @@ test "a subject is encoded unless a mail reader would show it as it is" {
   expect encode_subject("Hi ") == "=?utf-8?B?SGkg?="
 }
 
+test "a subject keeps a first U+FEFF" {
+  expect encode_subject("\u{feff}") == "=?utf-8?B?77u/?="
+  for subject in ["\u{feff}", "\u{feff}\u{feff}a"] {
+    expect_read_back(IssueText { subject, plain: "a" })
+  }
+}
+
 test "a word has as many whole characters as fit in 39 bytes" {
   nineteen = "w6nDqcOpw6nDqcOpw6nDqcOpw6nDqcOpw6nDqcOpw6nDqcOpw6"
   expect encode_subject("é".repeat(20)) == "=?utf-8?B?{nineteen}k=?=\r\n =?utf-8?B?w6k=?="
@@ -100,7 +107,9 @@ fn expect_read_back(text: IssueText) {
   expect problems.is_empty() and parsed.parts.size == 1
   expect parsed.headers.fields().map(it => "{it.name}")
     == ["Subject", "MIME-Version", "Content-Type"]
-  expect parsed.headers.get_text("subject") == text.subject
+
+  // This parser takes a first U+FEFF for a byte order mark. Python's, in test/, keeps it.
+  expect parsed.headers.get_text("subject") == text.subject.trim_prefix("\u{feff}")
   if text.html is some(html) {
     expect parsed.parts[0].parts.map(body_of) == [with_cr_lf(text.plain), with_cr_lf(html)]
   } else {

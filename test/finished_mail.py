@@ -10,7 +10,8 @@ sys.dont_write_bytecode = True
 from service import add_version, call, fetch, new_issue, set_text, start
 
 HEADERS = b"From: news@example.com\r\nTo: reader@example.com\r\n"
-IN_SUBJECTS = [" ", "a", "=", "?", "=?", "=?utf-8?B?SGk=?=", "é", "€", "🎉", "\x85", "Bcc: x", "_"]
+IN_SUBJECTS = [" ", "a", "=", "?", "_", "=?", "=?utf-8?B?SGk=?=", "Bcc: x"]
+IN_SUBJECTS += ["é", "€", "🎉", "\x85", "\ufeff"]
 
 
 def quoted_printable(text):
