@@ -55,7 +55,8 @@ fn add_mail(manifest: Manifest, edit to: BodyWriter) {
   to.add(frame.closing)
 }
 
-// A chunk may end anywhere, so the bytes that don't fill a line wait for the next one.
+// server/attachments can only send a file as a whole reply, so this reads it with server/blobs, on
+// which that's built. A chunk may end anywhere, so bytes that don't fill a line wait for the next.
 fn add_in_base64(version: Version, edit to: BodyWriter) {
   blob = version.file.blob
   var waiting = List<u8>()
