@@ -1,7 +1,10 @@
 # Notes
 
 ## Open questions
-None.
+1. **Should removing a key's uploads reach what a sent issue links or attaches?** The ticket says
+   "every version, from every issue", but rule 4 and SPEC.md say that those files stay. So they stay,
+   and the reply neither counts nor names them. Someone who leaves can't have those pictures back.
+   Removing them would break links that readers have, and the mail of an issue that's unconfirmed.
 
 ## Rules that must always hold
 1. An issue is only sent if the sender's stated part and the rest of the mail together fit its limit,
@@ -18,6 +21,9 @@ None.
 7. The mail that's served has exactly `message_bytes` less `reserved_bytes` bytes.
 8. Readers get the subject and text that the writer approved, and nothing in those can add a header
    or a part.
+9. Removing a key's uploads removes nobody else's version, and changes no remaining score, mark or
+   text. It happens whole or not at all, even through a crash.
+10. An issue is never sent with a version that was removed.
 
 ## Other rules
 - A link scores 0. Only attached versions count toward the total.
@@ -31,8 +37,8 @@ None.
 - Deleting the text of an issue that isn't a draft gives 409 `not_draft`, even if it has no text.
 - The mail is refused for its caller first (403, or a sender's `not_sent`), then with `no_text`, and
   only then as the plan would be.
-- If a version is deleted while a writer is fetching a draft's mail that attaches it, the fetch may
-  get 503, or be cut off short of its Content-Length. It never mixes two plans.
+- If a version is deleted while a writer is fetching an unsent issue's mail that attaches it, the
+  fetch may get 503, or be cut off short of its Content-Length. It never mixes two plans.
 - An unscored version never goes out. An asset with no scored version holds up its issue, since it
   can't be left out.
 - Of the selections with the highest score, the smallest message is chosen.
@@ -56,6 +62,10 @@ None.
   block the others until their key is revoked.
 - Contributors can see every issue's assets and scores.
 - A key lasts until it's revoked, even if the writer who made it has left.
+- Removing a key's uploads doesn't stop one that's still arriving. Revoking the key does.
+- A revoked key isn't kept, so any id of 32 hex digits counts as a key's when uploads are removed,
+  unless it's the name of a present writer. No other id removes anything, so neither does the name of
+  a writer who has left, unless it has that form.
 - A link gives 404 until its issue is sent, and nobody can withdraw it afterward.
 - A download of HTML or a script is labeled as plain text, so that it can't run as part of this site.
 - An approved manifest keeps its links' addresses, even if `PUBLIC_URL` changes.
