@@ -8,6 +8,8 @@ import server/saved_state { Tx }
 import server/verbs { NoDatabase }
 import ./state { database, Role, Version }
 
+pub data WriterNames { names: List<Text> }
+
 // Writers' tokens are a setting. Everyone else has a key that a writer made.
 pub fn sign_in(writers: config.Tokens, request: http.SignInRequest) -> auth.SignIn<Text> {
   if auth.verify_token(request.bearer(), writers) is some(proof) {

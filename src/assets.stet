@@ -185,19 +185,12 @@ fn delete_version(
   version_id: Str,
 ) -> Response {
   database.write(request, contributor.caller, (state, tx) => {
-    var asset = state.draft_asset(id, name)
+    asset = state.draft_asset(id, name)
     if not access.may_delete(tx, asset.version(version_id)) {
       fail error.forbidden("a contributor may only delete their own unscored versions")
     }
 
-    is_held = asset.is_held()
-    asset.versions.retain(version => version.id != version_id)
-    if asset.versions.is_empty() and not is_held {
-      state.assets.remove((id, name))
-    } else {
-      state.assets.put((id, name), asset)
-    }
-
+    state.keep_versions((id, name), asset, asset.versions.filter(it => it.id != version_id))
     http.empty(204)
   })
 }

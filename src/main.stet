@@ -14,6 +14,7 @@ import ./assets
 import ./finished_mail
 import ./issues
 import ./links
+import ./removal
 import ./sending
 import ./state { database }
 import ./team
@@ -25,6 +26,7 @@ fn add_routes(edit router: http.Router<Text>) {
   texts.add_routes(edit router)
   assets.add_routes(edit router)
   approval.add_routes(edit router)
+  removal.add_routes(edit router)
   sending.add_routes(edit router)
   finished_mail.add_routes(edit router)
   links.add_routes(edit router)
@@ -49,7 +51,8 @@ pub fn serve(max_issue_bytes: Size) {
   // Check the settings first, since opening the data may upgrade it, and that can't be undone.
   http_config.validate(host)
   with saved_state.Store = database.open(saved_state.Options { files }),
-      settings.Given = settings.give(public_url) {
+      settings.Given = settings.give(public_url),
+      settings.Given = settings.give(access.WriterNames { names: writers.names() }) {
     cores.each(config.core_count(port), _ => {
       http.serve(
         host,

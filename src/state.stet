@@ -149,6 +149,15 @@ pub fn State.asset(self, issue_id: Str, name: Str) -> Asset {
   error.found(@assets.get((issue_id, name)))
 }
 
+// Leaves an asset with just these of its versions. If that's none, it goes, unless it's held.
+pub fn State.keep_versions(edit self, key: (Text, Text), asset: Asset, versions: [Version]) {
+  if versions.is_empty() and not asset.is_held() {
+    @assets.remove(key)
+  } else {
+    @assets.put(key, Asset { ..asset, versions })
+  }
+}
+
 // In the order of their names.
 pub fn State.assets_of(self, issue_id: Str) -> List<(Text, Asset)> {
   claim @has_just_these_assets(issue_id, result)

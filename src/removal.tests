@@ -1,0 +1,220 @@
+import json
+import server/scenarios { anonymous, count_files_containing, kill, Reply, start, TestClient, wait }
+import ./scene {
+  fete_text, give_score, link_path, mailer, require_attachment, send_issue, with_new_key,
+  with_server, writer,
+}
+
+with scenarios
+
+const nothing_removed = `{"versions_removed":0,"bytes_freed":0,"reopened":[]}`
+
+data Team { ann: TestClient, anns_key: Text, bob: TestClient }
+
+fn with_team(scene: fn(Team)) {
+  with_server(() => {
+    (ann, anns_key) = with_new_key("ann", "contributor")
+    scene(Team { ann, anns_key, bob: with_new_key("bob", "contributor").0 })
+  })
+}
+
+fn Team.remove_anns(self) -> Reply { writer().delete("{@anns_key}/uploads") }
+
+fn new_draft() -> Text {
+  form = `{"title":"The fete","limit_bytes":10000,"reserved_bytes":500}`
+  "/issues/{writer().post("/issues", form).text_at("id")}"
+}
+
+// Returns the version's path. Its file is `bytes` long, and has its size all through it.
+fn upload(by: TestClient, issue: Str, asset: Str, bytes: Int, score: Int? = none) -> Text {
+  versions = "{issue}/assets/{asset}/versions"
+  reply = by.with_header("content-type", "image/jpeg")
+    .call_with_bytes("POST", "{versions}?file_name=fete.jpg", picture(bytes))
+  version = "{versions}/{reply.text_at("id")}"
+  if score is some(points) { expect give_score(version, points).status() == 200 }
+  version
+}
+
+fn picture(bytes: Int) -> Text { "<{bytes}>".repeat(bytes).first_bytes(bytes) }
+
+// The paths of a draft, and of the two versions of its asset `fete`.
+data Shared { issue: Text, anns: Text, bobs: Text }
+
+fn Team.shared_draft(self) -> Shared {
+  issue = new_draft()
+  Shared {
+    issue,
+    anns: upload(@ann, issue, "fete", 5700, 80),
+    bobs: upload(@bob, issue, "fete", 2850, 40),
+  }
+}
+
+fn approve(issue: Str) -> Reply {
+  manifest = writer().post("{issue}/approval", "")
+  expect manifest.status() == 200
+  manifest
+}
+
+fn reply_of(versions: Int, bytes: Int, reopened: [Text] = []) -> Text {
+  json.object()
+    .put("versions_removed", versions)
+    .put("bytes_freed", bytes)
+    .put("reopened", reopened.map(issue => copy issue.trim_prefix("/issues/")))
+    .finish()
+}
+
+fn expect_only_bobs(shared: Shared) {
+  listed = writer().get("{shared.issue}/assets")
+  expect listed.int_at("assets.size") == 1 and listed.text_at("assets.0.name") == "fete"
+  expect listed.int_at("assets.0.versions.size") == 1
+  expect listed.int_at("assets.0.versions.0.score") == 40
+  expect writer().get(shared.bobs).body == picture(2850)
+  expect writer().get(shared.anns).status() == 404
+}
+
+test "a key's versions go, scored or not, and their files are freed, but the key still works" {
+  with_team(team => {
+    shared = team.shared_draft()
+    for bytes in [100, 200] { _ = upload(team.ann, shared.issue, "junk", bytes) }
+    held_up = writer().get("{shared.issue}/plan")
+    expect held_up.status() == 409 and held_up.text_at("error") == "unscored"
+    for bytes in [5700, 100, 200] { expect count_files_containing(picture(bytes)) == 1 }
+
+    removal = team.remove_anns()
+    expect removal.status() == 200
+    expect removal.body == `{"versions_removed":3,"bytes_freed":6000,"reopened":[]}`
+    plan = writer().get("{shared.issue}/plan")
+    expect plan.int_at("total_score") == 40 and plan.int_at("message_bytes") == 4595
+    expect team.remove_anns().body == nothing_removed
+
+    wait(1h)
+    for bytes in [5700, 100, 200] { expect count_files_containing(picture(bytes)) == 0 }
+    expect_only_bobs(shared)
+    expect team.ann.get(upload(team.ann, shared.issue, "fete", 100)).status() == 200
+  })
+}
+
+test "a marked asset is held when it loses its last version" {
+  with_team(team => {
+    issue = new_draft()
+    _ = upload(team.ann, issue, "map", 1000, 50)
+    _ = require_attachment(issue, "map")
+    expect team.remove_anns().body == reply_of(1, 1000)
+    expect writer().get("{issue}/assets").body
+      == `{"assets":[{"name":"map","must_attach":true,"versions":[]}]}`
+    plan = writer().get("{issue}/plan")
+    expect plan.status() == 409 and plan.text_at("error") == "unscored"
+    expect plan.text_at("field") == "map"
+  })
+}
+
+test "only the approved issues that lose a version are reopened, oldest first" {
+  with_team(team => {
+    (first, second, third) = (team.shared_draft().issue, new_draft(), new_draft())
+    _ = writer().put("{first}/text", fete_text)
+    for issue in [second, third] { _ = upload(team.bob, issue, "fete", 2850, 40) }
+    _ = upload(team.ann, third, "fete", 300)
+    manifests = [first, second, third].map(issue => approve(issue).body)
+    text = writer().get("{first}/text").body
+
+    expect team.remove_anns().body == reply_of(2, 6000, [first, third])
+    sender = mailer()
+    for issue in [first, third] {
+      expect writer().get(issue).text_at("stage") == "draft"
+      refused = send_issue(sender, issue)
+      expect refused.status() == 409 and refused.text_at("error") == "not_approved"
+    }
+
+    outbox = sender.get("/outbox")
+    expect outbox.int_at("issues.size") == 1 and "/issues/{outbox.text_at("issues.0.id")}" == second
+    expect send_issue(sender, second).body == manifests[1]
+
+    expect writer().get("{first}/text").body == text
+    again = approve(first)
+    expect again.int_at("total_score") == 40 and again.int_at("message_bytes") == 4880
+    wait(1h)
+    expect count_files_containing(picture(5700)) == 0
+  })
+}
+
+test "a sent issue loses the versions that it didn't use" {
+  with_team(team => {
+    (sent, draft) = (new_draft(), new_draft())
+    _ = upload(team.bob, sent, "fete", 2850, 40)
+    _ = upload(team.ann, sent, "fete", 300)
+    _ = approve(sent)
+    expect send_issue(writer(), sent).int_at("attachments.size") == 1
+    _ = upload(team.ann, draft, "fete", 100)
+
+    expect team.remove_anns().body == reply_of(2, 400)
+    expect writer().get("{draft}/assets").int_at("assets.size") == 0
+    expect writer().post("{sent}/cleanup", "").int_at("versions_removed") == 0
+  })
+}
+
+test "a sent issue keeps what it links or attaches, whoever uploaded that" {
+  with_team(team => {
+    issue = team.shared_draft().issue
+    _ = upload(team.ann, issue, "film", 9000, 10)
+    _ = upload(team.ann, issue, "film", 8000, 5)
+    _ = writer().put("{issue}/text", fete_text)
+    _ = approve(issue)
+    (manifest, mail) = (send_issue(writer(), issue), writer().get("{issue}/mail").body)
+    if each(false, true) { _ = writer().post("{issue}/mailed", "") }
+
+    expect team.remove_anns().body == reply_of(1, 8000)
+    wait(1h)
+    expect writer().get("{issue}/manifest").body == manifest.body
+    expect writer().get("{issue}/mail").body == mail
+    expect anonymous().get(link_path(manifest)).body == picture(9000)
+    attached = manifest.text_at("attachments.0.version_id")
+    expect writer().get("{issue}/files/{attached}").body == picture(5700)
+  })
+}
+
+test "a revoked key's uploads are removed after a restart, and stay removed after a kill" {
+  with_team(team => {
+    shared = team.shared_draft()
+    expect writer().delete(team.anns_key).status() == 204
+    kill()
+    start([])
+    expect team.remove_anns().body == reply_of(1, 5700)
+    kill()
+    start([])
+    expect_only_bobs(shared)
+  })
+}
+
+test "only a writer removes uploads, and an id that has none removes nothing" {
+  with_team(team => {
+    (issue, (sender, senders_key)) = (team.shared_draft().issue, with_new_key("sam", "sender"))
+    _ = upload(writer(), issue, "fete", 100)
+    for by in [team.ann, team.bob, sender] {
+      expect by.delete("{team.anns_key}/uploads").status() == 403
+    }
+
+    expect anonymous().delete("{team.anns_key}/uploads").status() == 401
+    for key in ["/keys/wendy", "/keys/nobody", "/keys/ann", senders_key] {
+      reply = writer().delete("{key}/uploads")
+      expect reply.status() == 200 and reply.body == nothing_removed
+    }
+
+    expect writer().get("{issue}/assets").int_at("assets.0.versions.size") == 3
+  })
+}
+
+test "a writer's uploads stay if they've left, or if their name looks like a key's id" {
+  with_server(() => {
+    (issue, name, token) = (new_draft(), "0123456789abcdef".repeat(2), "the-new-writers-token")
+    wendys = upload(writer(), issue, "fete", 100)
+    kill()
+    start(["WRITER_TOKENS={name}:{token}"])
+    successor = scene.bearer("successor", token)
+    their_own = upload(successor, issue, "fete", 200)
+    for id in ["wendy", name] {
+      expect successor.delete("/keys/{id}/uploads").body == nothing_removed
+    }
+
+    for version in [wendys, their_own] { expect successor.get(version).status() == 200 }
+  })
+}
