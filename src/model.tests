@@ -1,9 +1,10 @@
 // Sends generated edits to the server, and makes them in a plain list of one issue's versions. The
 // proofs say what can't be saved, and this shows that what's asked for is saved, and then sent.
 import json
-import server/scenarios { anonymous, kill, Reply, start }
+import server/scenarios { anonymous, kill, Reply, start, TestClient }
 import ./scene {
-  contributor, give_score, new_issue, new_version, post_file, send_issue, with_server, writer,
+  contributor, give_score, new_issue, new_version, post_file, send_issue, with_new_key, with_server,
+  writer,
 }
 
 with scenarios
@@ -13,6 +14,8 @@ type AssetName = form | map
 // `pick` chooses among the versions that there are.
 type Step =
   | upload(asset: AssetName, bytes: u8)
+  | contribute(asset: AssetName, bytes: u8)
+  | remove_contributions
   | score(pick: u8, points: u8)
   | delete(pick: u8)
   | mark(asset: AssetName, must_attach: Bool)
@@ -21,10 +24,12 @@ type Step =
 
 type Steps = List<Step> where it.size <= 10
 
-data Upload { asset: AssetName, id: Text, contents: Text, score: Int? = none }
+data Upload { asset: AssetName, id: Text, contents: Text, is_anns: Bool, score: Int? = none }
 
 data Model {
   issue: Text,
+  ann: TestClient,
+  anns_key: Text,
   present: List<AssetName> = [],
   marked: List<AssetName> = [],
   left_empty: List<AssetName> = [],
@@ -45,13 +50,27 @@ fn Model.can_be_planned(self) -> Bool {
   @assets().all(asset => @uploads_of(asset).any(it => it.score is not none))
 }
 
+fn Model.forget(edit self, upload: Upload) {
+  @uploads.retain(it => it.id != upload.id)
+  if @uploads_of(upload.asset).is_empty() {
+    if @marked.has(upload.asset) { @left_empty.push_unique(upload.asset) }
+    if not @left_empty.has(upload.asset) { @present.retain(it => it != upload.asset) }
+  }
+}
+
 fn Model.take_step(edit self, step: Step) {
   match step {
-    :upload(asset, bytes) => {
-      contents = "file {@uploads.size}" + "x".repeat(bytes)
-      id = post_file(writer(), @issue, asset.name, contents).text_at("id")
-      @uploads.push(Upload { asset, id, contents })
+    :upload(asset, bytes) | :contribute(asset, bytes) => {
+      (contents, is_anns) = ("file {@uploads.size}" + "x".repeat(bytes), step is :contribute(_, _))
+      reply = post_file(if is_anns { @ann } else { writer() }, @issue, asset.name, contents)
+      @uploads.push(Upload { asset, id: reply.text_at("id"), contents, is_anns })
       @present.push_unique(asset)
+    }
+    :remove_contributions => {
+      (anns, reply) = (@uploads.filter(it => it.is_anns), writer().delete("{@anns_key}/uploads"))
+      expect reply.int_at("versions_removed") == anns.size
+      expect reply.int_at("bytes_freed") == anns.sum(it => it.contents.size)
+      for upload in anns { @forget(upload) }
     }
     :score(pick, points) => if not @uploads.is_empty() {
       at = Int(pick) % @uploads.size
@@ -59,12 +78,9 @@ fn Model.take_step(edit self, step: Step) {
       @uploads[at].score = Int(points)
     }
     :delete(pick) => if not @uploads.is_empty() {
-      upload = @uploads.remove(Int(pick) % @uploads.size)
+      upload = @uploads[Int(pick) % @uploads.size]
       expect writer().delete(@path(upload)).status() == 204
-      if @uploads_of(upload.asset).is_empty() {
-        if @marked.has(upload.asset) { @left_empty.push_unique(upload.asset) }
-        if not @left_empty.has(upload.asset) { @present.retain(it => it != upload.asset) }
-      }
+      @forget(upload)
     }
     :mark(asset, must_attach) => {
       exists = @assets().has(asset)
@@ -129,7 +145,8 @@ fn Model.expect_best_files(self, manifest: Reply) {
 
 fn follow(steps: [Step]) {
   with_server(() => {
-    var model = Model { issue: new_issue() }
+    (ann, anns_key) = with_new_key("ann", "contributor")
+    var model = Model { issue: new_issue(), ann, anns_key }
     first_steps: List<Step> = [:upload(:form, 9), :upload(:map, 200), :score(0, 3), :score(1, 5)]
     for step in first_steps + steps {
       model.take_step(step)
@@ -160,4 +177,15 @@ test "it agrees after any three uploads, deletions or unmarkings of a marked ass
 
 test "an asset with no versions stays when it's unmarked, and holds up its issue" {
   follow([:mark(:form, true), :delete(0), :mark(:form, false)])
+}
+
+test "it agrees on which assets a removal of a key's uploads leaves, held or not" {
+  changes: List<Step> = [
+    :contribute(:form, 1),
+    :delete(0),
+    :mark(:form, false),
+    :remove_contributions,
+  ]
+  first: List<Step> = [:mark(:form, each(false, true)), :delete(0)]
+  follow(first + [each(changes), each(changes), :remove_contributions])
 }

@@ -1,4 +1,5 @@
 import json
+import tasks
 import server/scenarios { anonymous, count_files_containing, kill, Reply, start, TestClient, wait }
 import ./scene {
   fete_text, give_score, link_path, mailer, require_attachment, send_issue, with_new_key,
@@ -216,5 +217,91 @@ test "a writer's uploads stay if they've left, or if their name looks like a key
     }
 
     for version in [wendys, their_own] { expect successor.get(version).status() == 200 }
+  })
+}
+
+// All that a writer can see of these issues.
+fn snapshot(issues: [Text]) -> List<Text> {
+  issues.flat_map(issue => ["", "/assets", "/plan", "/text"].map(part => {
+    writer().get("{issue}{part}").body
+  }))
+}
+
+test "whatever fails, a removal is whole or not at all, and a retry gets its totals" {
+  with_team(team => {
+    drafts = List.filled_by(3, _ => team.shared_draft())
+    issues = drafts.map(it => it.issue)
+    _ = approve(issues[0])
+    _ = approve(issues[2])
+    (earlier, retrying) = (snapshot(issues), writer().with_header("idempotency-key", "k"))
+
+    first = simulate(() => retrying.delete("{team.anns_key}/uploads"))
+    seen = snapshot(issues)
+    if seen == earlier {
+      expect first.end is not :status(200)
+      for it in drafts { expect writer().get(it.anns).body == picture(5700) }
+    }
+
+    expect retrying.delete("{team.anns_key}/uploads").body
+      == reply_of(3, 17_100, [issues[0], issues[2]])
+    expect seen == earlier or seen == snapshot(issues)
+    for it in drafts { expect_only_bobs(it) }
+  })
+}
+
+test "a removal that races a send either reopens the issue, or leaves it what it was sent with" {
+  with_team(team => {
+    shared = team.shared_draft()
+    manifest = approve(shared.issue)
+    replies = simulate(only: [], () => tasks.map_index(2, i => {
+      if i == 0 { team.remove_anns() } else { send_issue(writer(), shared.issue) }
+    }))
+
+    if replies[1].status() == 200 {
+      expect replies[0].body == nothing_removed and replies[1].body == manifest.body
+      expect writer().get(shared.anns).body == picture(5700)
+    } else {
+      expect replies[0].body == reply_of(1, 5700, [shared.issue])
+      expect replies[1].text_at("error") == "not_approved"
+    }
+  })
+}
+
+test "an approval that races a removal never leaves a removed version to be sent" {
+  with_team(team => {
+    shared = team.shared_draft()
+    replies = simulate(only: [], () => tasks.map_index(2, i => {
+      if i == 0 { team.remove_anns() } else { writer().post("{shared.issue}/approval", "") }
+    }))
+
+    expect replies[0].int_at("versions_removed") == 1
+    sent = send_issue(writer(), shared.issue)
+    if replies[1].status() != 200 {
+      expect replies[1].text_at("error") == "changed" and sent.text_at("error") == "not_approved"
+    } else if replies[0].int_at("reopened.size") == 1 {
+      expect sent.text_at("error") == "not_approved"
+    } else {
+      expect sent.int_at("total_score") == 40
+    }
+  })
+}
+
+test "two removals at once count each version once" {
+  with_team(team => {
+    issue = team.shared_draft().issue
+    _ = approve(issue)
+    replies = simulate(only: [], () => tasks.map_index(2, _ => team.remove_anns().body))
+    expect replies.sorted() == [copy nothing_removed, reply_of(1, 5700, [issue])]
+  })
+}
+
+test "somebody else's upload of the same file stays" {
+  with_team(team => {
+    issue = new_draft()
+    _ = upload(team.ann, issue, "fete", 2850)
+    bobs = upload(team.bob, issue, "fete", 2850)
+    expect team.remove_anns().body == reply_of(1, 2850)
+    wait(1h)
+    expect writer().get(bobs).body == picture(2850)
   })
 }
