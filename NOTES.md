@@ -63,6 +63,7 @@
 - Contributors can see every issue's assets and scores.
 - A key lasts until it's revoked, even if the writer who made it has left.
 - Removing a key's uploads doesn't stop one that's still arriving. Revoking the key does.
+- A removal of a key's uploads has no limit on its size or time. Other writes wait while it runs.
 - A revoked key isn't kept, so any id of 32 hex digits counts as a key's when uploads are removed,
   unless it's the name of a present writer. No other id removes anything, so neither does the name of
   a writer who has left, unless it has that form.

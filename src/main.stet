@@ -48,9 +48,12 @@ pub fn serve(max_issue_bytes: Size) {
   // A file's owner is its issue.
   files = attachments.Options { max_bytes_per_owner: max_issue_bytes }
 
+  // A removal of a key's uploads is one change, however many issues it rewrites.
+  store_options = saved_state.Options { files, max_change_bytes: system.no_limit }
+
   // Check the settings first, since opening the data may upgrade it, and that can't be undone.
   http_config.validate(host)
-  with saved_state.Store = database.open(saved_state.Options { files }),
+  with saved_state.Store = database.open(store_options),
       settings.Given = settings.give(public_url),
       settings.Given = settings.give(access.WriterNames { names: writers.names() }) {
     cores.each(config.core_count(port), _ => {

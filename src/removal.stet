@@ -2,13 +2,18 @@
 import codec
 import json { Json }
 import settings
+import system
 import server/http { Request, Response }
 import server/verbs { Verbs }
 import ./access { Writer, WriterNames }
 import ./state { database, Issue, State, Version }
 
+// A removal can't be split, and nothing limits how many issues it changes. A `time_limit` lets it
+// go past a change's usual second of CPU time, and main.stet lifts the limit on a change's size.
+const any_size = http.Options { time_limit: forever, memory: system.no_limit }
+
 pub fn add_routes(edit router: http.Router<Text>) {
-  router.write("DELETE /keys/:id/uploads", remove)
+  router.with(any_size, group => group.write("DELETE /keys/:id/uploads", remove))
 }
 
 data Removal is Json { versions_removed: Int = 0, bytes_freed: Int = 0, reopened: List<Text> = [] }

@@ -47,9 +47,10 @@ def set_text(issue, subject, plain, html=None):
     fetch("PUT", f"{issue}/text", json.dumps(text).encode())
 
 
-def add_version(issue, asset, contents, score):
+def add_version(issue, asset, contents, score, token=WRITER):
     versions = f"{issue}/assets/{asset}/versions"
-    version = json.loads(fetch("POST", f"{versions}?file_name={asset}.jpg", contents, "image/jpeg"))
+    path = f"{versions}?file_name={asset}.jpg"
+    version = json.loads(fetch("POST", path, contents, "image/jpeg", token))
     assert version["sha256"] == hashlib.sha256(contents).hexdigest()
     call("PUT", f"{versions}/{version['id']}/score", {"score": score})
 
