@@ -6,7 +6,7 @@ import system
 import server/http { Request, Response }
 import server/verbs { Verbs }
 import ./access { Writer, WriterNames }
-import ./state { database, Issue, State, Version }
+import ./state { Asset, database, Issue, State, Version }
 
 // A removal can't be split, and nothing limits how many issues it changes. A `time_limit` lets it
 // go past a change's usual second of CPU time, and main.stet lifts the limit on a change's size.
@@ -33,8 +33,21 @@ fn may_be_key(id: Str, writer_names: [Text]) -> Bool {
 }
 
 fn remove_uploads(edit state: State, key_id: Str) -> Removal {
+  claim every id: Text { is_done_with(old state, state, id, key_id) }
+  claim identical(state.keys, (old state).keys)
+    and identical(state.unconfirmed, (old state).unconfirmed)
+
+  ids = state.issues.keys_in(:all)  // These sort by age.
   var removal = Removal {}
-  for id in state.issues.keys_in(:all) {  // Ids sort by age.
+  for done, id in ids {
+    invariant every other: Text {
+      if ids[done..].has(other) {
+        is_untouched(old state, state, other)
+      } else {
+        is_done_with(old state, state, other, key_id)
+      }
+    }
+
     issue = state.issues.get(id) else panic("the id was just listed")
     removed = remove_from_assets(edit state, id, issue, key_id)
     removal.versions_removed += removed.size
@@ -49,8 +62,30 @@ fn remove_uploads(edit state: State, key_id: Str) -> Removal {
 }
 
 fn remove_from_assets(edit state: State, id: Str, issue: Issue, key_id: Str) -> List<Version> {
+  claim identical(state, State { ..old state, assets: state.assets })
+  claim every key: (Text, Text) {
+    if key.0 == id {
+      is_what_is_left((old state).assets.row(key), state.assets.row(key), issue, key_id)
+    } else {
+      state.assets.row(key) == (old state).assets.row(key)
+    }
+  }
+
+  claim result.is_empty() == has_same_assets(old state, state, id)
+
+  keys = state.assets.keys_in(:under(id))
   var removed = List<Version>()
-  for key in state.assets.keys_in(:under(id)) {
+  for done, key in keys {
+    invariant every other: (Text, Text) {
+      if keys[..done].has(other) {
+        is_what_is_left((old state).assets.row(other), state.assets.row(other), issue, key_id)
+      } else {
+        state.assets.row(other) == (old state).assets.row(other)
+      }
+    }
+
+    invariant removed.is_empty() == has_same_assets(old state, state, id)
+
     asset = state.assets.get(key) else panic("the key was just listed")
     going = asset.versions.filter(version => is_removed(version, issue, key_id))
     if going.is_empty() { continue }
@@ -65,4 +100,45 @@ fn remove_from_assets(edit state: State, id: Str, issue: Issue, key_id: Str) -> 
 fn is_removed(version: Version, issue: Issue, key_id: Str) -> Bool {
   version.uploader_id == key_id
     and not (issue.stage is :sent(manifest, _) and manifest.entry_for(version.id) is not none)
+}
+
+// The issue is as it was, but that it's a draft if it was approved and its assets have changed.
+spec fn is_done_with(before: State, after: State, id: Text, key_id: Str) -> Bool {
+  issue = before.issues.row(id) else return is_untouched(before, after, id)
+  is_reopened = issue.stage is :approved(_) and not has_same_assets(before, after, id)
+  after.issues.row(id) == some(if is_reopened { Issue { ..issue, stage: :draft } } else { issue })
+    and every name: Text {
+      is_what_is_left(before.assets.row((id, name)), after.assets.row((id, name)), issue, key_id)
+    }
+}
+
+spec fn is_untouched(before: State, after: State, id: Text) -> Bool {
+  after.issues.row(id) == before.issues.row(id) and has_same_assets(before, after, id)
+}
+
+spec fn has_same_assets(before: State, after: State, id: Str) -> Bool {
+  every name: Text {
+    after.assets.row((id, name)) == before.assets.row((id, name))
+  }
+}
+
+// An asset has just the versions that have to stay, each as it was, and keeps its mark. It goes
+// just if there are none, and it isn't held.
+spec fn is_what_is_left(earlier: Asset?, later: Asset?, issue: Issue, key_id: Str) -> Bool {
+  was = earlier else return later is none
+  left = later
+    else return not was.is_held() and every it in was.versions { not stays(it, issue, key_id) }
+  left == Asset { ..was, versions: left.versions }
+    and (was.is_held() or not left.versions.is_empty())
+    and (every it in was.versions {
+      if stays(it, issue, key_id) { left.versions.has(it) }
+    })
+    and (every it in left.versions { stays(it, issue, key_id) and was.versions.has(it) })
+    and if every it in was.versions { stays(it, issue, key_id) } { left == was }
+}
+
+spec fn stays(version: Version, issue: Issue, key_id: Str) -> Bool {
+  version.uploader_id != key_id
+    or (issue.stage is :sent(manifest, _)
+      and any entry in manifest.entries { entry.version.id == version.id })
 }
