@@ -5,6 +5,16 @@
    "every version, from every issue", but rule 4 and SPEC.md say that those files stay. So they stay,
    and the reply neither counts nor names them. Someone who leaves can't have those pictures back.
    Removing them would break links that readers have, and the mail of an issue that's unconfirmed.
+2. **Is a second, private server an acceptable price for a mail that doesn't use server/blobs?** The
+   only documented way to get a stored upload's bytes is as a whole reply, so the service now fetches
+   each attachment from itself (src/stored_files.stet). For that, package.stet lets it listen on a free
+   loopback port and connect to any, by the opt-out `web.any_address_site`. A mail also takes two of
+   the server's streams, so about half as many can be fetched at once: 60 and not 115, with
+   `STET_MEMORY=64M`. The other choices are:
+   - A Unix socket in `DATA`. That was tried and works, but needs `may connect to anything`.
+   - Reading DATA/blobs directly, whose layout isn't documented.
+   - Keeping a second copy of each upload, which doubles the disk, and leaves out those already stored.
+   - Going back to `blobs.read`, if a later kit documents it. That would be the simplest.
 
 ## Rules that must always hold
 1. An issue is only sent if the sender's stated part and the rest of the mail together fit its limit,

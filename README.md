@@ -21,6 +21,9 @@ Build it with `stet build`, which writes tmp/main. Then:
 | `HOSTS` | The host names that it answers to, including the one in `PUBLIC_URL`, or else every link gives 421 |
 | `STET_BEHIND_PROXY` | Set it to `https` behind a TLS proxy, so that a busy server can tell readers apart |
 
+It also listens on a free port of 127.0.0.1, from which it fetches a mail's attachments. Only the
+service itself can use that port, and it has to be able to connect to it.
+
 This takes a text and a picture from a draft to a finished mail:
 
     api() { path=$1; shift; curl -sS -H "Authorization: Bearer $WRITER" "127.0.0.1:8080$path" "$@"; }

@@ -1,13 +1,15 @@
 // The route that serves an issue's whole mail, apart from the sending program's own headers.
 import codec
-import server/blobs
+import settings
 import server/http { BodyWriter, Request }
 import server/verbs { Verbs }
 import ./access { Sender }
 import ./approval
 import ./mail { bytes_per_line }
 import ./plan { Manifest }
-import ./state { database, Issue, State, Version }
+import ./selection { Entry }
+import ./state { database, Issue, State }
+import ./stored_files
 import ./texts
 
 pub fn add_routes(edit router: http.Router<Text>) {
@@ -18,10 +20,12 @@ fn download(sender: Sender, edit out: http.Stream, request: Request, id: Str) {
   is_writer = sender.is_writer()
   (issue, assets) =
     database.read(request, state => (issue_to_mail(state, id, is_writer), state.assets_of(id)))
-  manifest = approval.current_manifest(request, id, issue, assets)
-  out.send_with(http.bytes(200, "message/rfc822", []), to => {
-    to.set_length(manifest.added_bytes())  // A mail of any other size is broken off.
-    add_mail(manifest, edit to)
+  http.finish_before_shutdown(() => {
+    manifest = approval.current_manifest(request, id, issue, assets)
+    out.send_with(http.bytes(200, "message/rfc822", []), to => {
+      to.set_length(manifest.added_bytes())  // A mail of any other size is broken off.
+      add_mail(id, manifest, edit to)
+    })
   })
 }
 
@@ -41,26 +45,26 @@ fn issue_to_mail(state: State, id: Str, is_writer: Bool) -> Issue {
   issue
 }
 
-// This takes nothing but the manifest and its files, which never change once an issue is sent.
-fn add_mail(manifest: Manifest, edit to: BodyWriter) {
+// This takes nothing but the manifest and its versions' files, which never change once an issue is
+// sent.
+fn add_mail(id: Str, manifest: Manifest, edit to: BodyWriter) {
   Manifest { frame, entries, .. } = manifest
   to.add(frame.opening)
   if entries.any(it => it.is_link()) { to.add(frame.links_head) }
   for link in entries.filter(it => it.is_link()) { to.add(link.text) }
   for attachment in entries.filter(it => not it.is_link()) {
     to.add(attachment.text)
-    add_in_base64(attachment.version, edit to)
+    add_in_base64(id, attachment, edit to)
   }
 
   to.add(frame.closing)
 }
 
-// server/attachments can only send a file as a whole reply, so this reads it with server/blobs, on
-// which that's built. A chunk may end anywhere, so bytes that don't fill a line wait for the next.
-fn add_in_base64(version: Version, edit to: BodyWriter) {
-  blob = version.file.blob
+// A chunk may end anywhere, so bytes that don't fill a line wait for the next.
+fn add_in_base64(id: Str, attachment: Entry, edit to: BodyWriter) {
+  reader = settings.Given<stored_files.Reader>.get()
   var waiting = List<u8>()
-  blobs.read(database.upload_folder(), blob, 0, blob.size, chunk => {
+  reader.each_chunk(id, attachment.asset, attachment.version.id, chunk => {
     waiting.extend(chunk)
     in_whole_lines = waiting.size - waiting.size % bytes_per_line
     to.add(codec.base64_wrapped(waiting[..in_whole_lines]))

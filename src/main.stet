@@ -17,6 +17,7 @@ import ./links
 import ./removal
 import ./sending
 import ./state { database }
+import ./stored_files
 import ./team
 import ./texts
 
@@ -56,16 +57,18 @@ pub fn serve(max_issue_bytes: Size) {
   with saved_state.Store = database.open(store_options),
       settings.Given = settings.give(public_url),
       settings.Given = settings.give(access.WriterNames { names: writers.names() }) {
-    cores.each(config.core_count(port), _ => {
-      http.serve(
-        host,
-        port,
-        http_config,
-        request => access.sign_in(writers, request),
-        http.coded_errors,
-        add_routes,
-        store: database.upkeep(),
-      )
+    stored_files.with_reader(reader => with settings.Given = settings.give(reader) {
+      cores.each(config.core_count(port), _ => {
+        http.serve(
+          host,
+          port,
+          http_config,
+          request => access.sign_in(writers, request),
+          http.coded_errors,
+          add_routes,
+          store: database.upkeep(),
+        )
+      })
     })
   }
 }

@@ -146,7 +146,9 @@ fn set_up_team(name: Str) -> Customer {
 // One server is for one newsletter, so everything is shared, and only the roles are tested.
 test "each role is refused the routes that aren't for it" {
   set_time_limit(5m)
-  access_test.run(with_server, set_up_team, [:shared("/*")])
+
+  // No customer can reach the second server's route, which test/stored_files.py tries instead.
+  access_test.run(with_server, set_up_team, [:shared("/*"), :untested("/stored/*")])
 }
 
 test "no sequence of requests breaks a rule or gets a 500" (seed: request_search.Seed) {
