@@ -269,9 +269,11 @@ test "a removal that races a send either reopens the issue, or leaves it what it
 
 test "an approval that races a removal never leaves a removed version to be sent" {
   with_team(team => {
-    shared = team.shared_draft()
+    (shared, is_approval_late) = (team.shared_draft(), each(false, true))
     replies = simulate(only: [], () => tasks.map_index(2, i => {
-      if i == 0 { team.remove_anns() } else { writer().post("{shared.issue}/approval", "") }
+      if i == 0 { return team.remove_anns() }
+      if is_approval_late { wait(1s) }
+      writer().post("{shared.issue}/approval", "")
     }))
 
     expect replies[0].int_at("versions_removed") == 1
