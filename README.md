@@ -163,6 +163,14 @@ These are about each change, so they don't vouch for rows that an older release 
 - A reader's link finds the versions that a sent issue links, and no others. Any other link is refused
   just as a server with no data would refuse it. That says nothing of how long a reply takes.
 
+**Proved of the function that removes a key's uploads** (src/removal.stet):
+- In every issue, it removes just the versions with that uploader, less those that a sent issue links
+  or attaches. Each other version keeps its score and its file, and each asset that's left keeps its
+  mark. An asset goes only if it has no versions left.
+- An approved issue becomes a draft just if its assets changed. Nothing else about any issue changes,
+  including its text, and nor does any key. With the rules above, an issue is never sent with a version
+  that was removed.
+
 **Checked on every change, and not proved:** a version arrives with no score, its file is never
 replaced, and only a writer changes a text, scores, marks, approves, or deletes an asset that's marked
 or was left empty.
@@ -183,6 +191,9 @@ bytes, or else it's broken off.
   back, with no other header or part.
 - That `GET …/mail` joins the manifest's parts, and gives a sent issue the same bytes after cleanups,
   restarts and a new `PUBLIC_URL`.
+- That only the service can use its second port, and that a mail that has begun outlasts a SIGTERM.
+- That a removal's reply has the right totals and ids, that a writer's name removes nothing, which
+  emptied assets are held, and that the files are freed. That it's whole or not at all through crashes.
 - That a version's hash, size and type are those of its upload.
 - That the manifest builds a valid mail, including the wording of `links_head` and `closing`.
 - That a link begins with `PUBLIC_URL`, and that its path reaches the download route.
@@ -192,4 +203,5 @@ bytes, or else it's broken off.
 
 `stet prove --thorough` and `stet test --thorough --scripts` run all of this, except that they try the
 limit on an issue's files at a small size. After `stet build`, slow/full_issue.py tries it at 8 GiB,
-and fetches that issue's mail of 11.8 GB. Measured by hand, the service's memory peaked at 32 MB.
+and fetches that issue's mail of 11.8 GB. Measured by hand, the service's memory peaked at 33 MB.
+slow/long_removal.py removes 150,000 versions at once, which takes about 4 seconds.
