@@ -124,9 +124,10 @@ The proofs cover every input on which the code returns, and trust the server lib
   attached. A link is to the highest-scored version, with ties broken as NOTES.md says.
 - An attachment's head has its version's type and file name. A link's line has its asset's name and
   its address, which ends in its version's id.
-- A plan's size is within the limit, counting the opening, those texts, and each attached file as
-  base64 in 76-character lines with every CR LF.
-- No other such selection that fits has a higher score, or the same score in a smaller message.
+- A plan's size is within the limit. That counts the reserve and parts 2 to 5 of "Building the mail",
+  with every CR LF.
+- No other such selection that fits has a higher score, or the same score in a smaller message. A link
+  scores 0.
 - A plan is only refused if none fits. The refusal names an asset with no scored version, or gives
   exactly the smallest limit that would be enough.
 
@@ -139,9 +140,11 @@ The proofs cover every input on which the code returns, and trust the server lib
   another part. The layout around them, and that they decode to what was given, are only tested.
 
 **Proved of every route that saves anything** (`State.rules` in src/state.stet):
-- An approval saves such a plan, for the issue's limit, reserve, text and assets as they are at that
-  moment. Its entries are in the order of their names, and its links end in `/files/`, that issue's id
-  and their version's.
+- An approval saves a plan with all that's proved of the planner, for the issue's limit, reserve and
+  assets as they are at that moment. That its opening is from the issue's present text, and not an
+  earlier one, is only tested.
+- An approved plan's entries are in the order of their names, and its links end in `/files/`, the
+  issue's id and their version's.
 - An approved issue's assets don't change. It's sent with the manifest, text and limit that it had.
 - A sent issue is never changed or removed, and its assets keep each version that it links or attaches.
 - The change that sends an issue also records it as unconfirmed, and no other change does. So a
@@ -164,12 +167,14 @@ These are about each change, so they don't vouch for rows that an older release 
   just as a server with no data would refuse it. That says nothing of how long a reply takes.
 
 **Proved of the function that removes a key's uploads** (src/removal.stet):
-- In every issue, it removes just the versions with that uploader, less those that a sent issue links
-  or attaches. Each other version keeps its score and its file, and each asset that's left keeps its
-  mark. An asset goes only if it has no versions left.
-- An approved issue becomes a draft just if its assets changed. Nothing else about any issue changes,
-  including its text, and nor does any key. With the rules above, an issue is never sent with a version
-  that was removed.
+- It removes every version that's recorded as that key's, except those that a sent issue links or
+  attaches, and it removes no others. That an upload is recorded under the right key is only tested.
+- Each version that's left keeps its score and its file, and each asset that's left keeps its mark. An
+  asset goes only if it has no versions left.
+- An approved issue becomes a draft if it loses a version, and otherwise stays approved. Nothing else
+  about any issue changes, including its text, and nor does any key.
+- Together with what's proved of every route, that means an issue is never sent with a version that
+  was removed.
 
 **Checked on every change, and not proved:** a version arrives with no score, its file is never
 replaced, and only a writer changes a text, scores, marks, approves, or deletes an asset that's marked
@@ -191,7 +196,8 @@ bytes, or else it's broken off.
   back, with no other header or part.
 - That `GET …/mail` joins the manifest's parts, and gives a sent issue the same bytes after cleanups,
   restarts and a new `PUBLIC_URL`.
-- That only the service can use its second port, and that a mail that has begun outlasts a SIGTERM.
+- That only the service can use its second port.
+- That a mail that has begun goes on after a SIGTERM. It has about 8 seconds, and is then cut off.
 - That a removal's reply has the right totals and ids, that a writer's name removes nothing, which
   emptied assets are held, and that the files are freed. That it's whole or not at all through crashes.
 - That a version's hash, size and type are those of its upload.
