@@ -57,3 +57,57 @@ All of it was run against the built service.
   number that NOTES.md gives.
 - Repeated and reused idempotency keys, a revocation during an upload, gzipped and partial uploads,
   bad JSON, and a stranger asking for versions that aren't linked.
+
+## 2027-01-08, of acaac3e
+
+### Bugs
+None new. This review looked where the one above didn't. The code hasn't changed since then, so its
+two bugs are still open.
+
+### For the owner to decide
+Each of these was seen. The first matters most.
+- **An issue can be sent for good with a file that's lost.** README.md says to back up `DATA`, but not
+  how. With the service running, copy DATA/blobs, let two uploads arrive, and then copy the rest. The
+  copy starts with no warning, and those versions can be scored, approved and sent. Then the mail and
+  the link give 503, the issue can't be reopened, and /healthz says ok. Copies that were made with the
+  service stopped were whole.
+- **`send` isn't tied to the approval that the sender saw.** A sender reads `has_text` false in the
+  outbox, and a writer then reopens the issue, adds a text and approves it. `send` gives 200, so a
+  sender that goes by `has_text`, as README.md says to, would mail its own text. Only the manifest's
+  `opening` shows the change. The other way round, `send` gives 200 and the mail gives 404 `no_text`.
+- **An approval isn't tied to what the writer previewed.** If the text is replaced in between, as by
+  a second writer, the new one is approved.
+- **Two copies of a sending program can both be told that they sent an issue,** if they share a token
+  and make their `Idempotency-Key` from the issue's id. Eight such calls at once all got 200. NOTES.md
+  has the rule, but README.md only says that `send` "succeeds once".
+- **README.md doesn't say how much memory the service needs,** and its one figure is 33 MB.
+  - With `STET_MEMORY=64M`, a draft of 85 assets, each one version of 1,000 bytes scored 1000, can't be
+    planned. The plan gives 507 `over_memory`, and the approval 500 `unsure`. 84 assets work, and the
+    largest issue works at 128M.
+  - Each sent issue takes over twice its text's size in memory, and no route frees that. With texts of
+    100 KB, the 193rd text got 503 at 64M, and the 391st `send` got 507 at 128M. Links still worked.
+  - A contributor can fill memory and leave nothing to remove, by uploading and deleting a version with
+    a new `Idempotency-Key` each time. At 64M that took 98,000 requests, in a minute. After the key was
+    revoked, its removal gave 0, and a new issue and a `send` got 507. They worked after a restart.
+- **`curl -C -` can't resume a link's download,** though the reply has `Accept-Ranges: bytes`. A range
+  is only served with `If-Range`. `wget -c` ends with the right file.
+
+### What else was tried, and held
+All of it was run against the built service.
+- Stored files that were cut short, swapped, missing or had a bit changed. The link and the mail gave
+  503 or were broken off, and never a whole reply with wrong bytes. After a clean stop, a journal that
+  was cut short, changed or missing was refused at the start. An older journal didn't make it delete
+  newer files.
+- A full or failing disk, by a limit on file size and by 163 errors injected into writes, syncs, opens,
+  renames and deletions. With retries, each of 200 issues was made and sent once, with the right link
+  and no stray file.
+- Links with tracking queries, other sites' headers, stale credentials, HEAD and ranges, and 25 content
+  types. Uploads that were cut short, or that reused an idempotency key with other bytes.
+- 900 stalled readers, and 300 steady ones beside six mails. 1,000 abandoned mails, a pause of 130 s in
+  one with `STET_BEHIND_PROXY`, and 1,500 fetches of one with 100 attachments. Stalled uploads that held
+  an issue's whole quota let go of it 15 s after their key was revoked.
+- Ten years of weekly issues, 16 of the largest plans at once, a second server on the same `DATA`, odd
+  values of `HOST` and `PUBLIC_URL`, and the example in README.md.
+
+The toolchain's own backup tool wasn't tried, since `stet deploy backup` needs a download that this
+copy of Stet doesn't have.
