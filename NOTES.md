@@ -1,20 +1,7 @@
 # Notes
 
 ## Open questions
-1. **Should removing a key's uploads reach what a sent issue links or attaches?** The ticket says
-   "every version, from every issue", but rule 4 and SPEC.md say that those files stay. So they stay,
-   and the reply neither counts nor names them. Someone who leaves can't have those pictures back.
-   Removing them would break links that readers have, and the mail of an issue that's unconfirmed.
-2. **Is a second, private server an acceptable price for a mail that doesn't use server/blobs?** The
-   only documented way to get a stored upload's bytes is as a whole reply, so the service now fetches
-   each attachment from itself (src/stored_files.stet). For that, package.stet lets it listen on a free
-   loopback port and connect to any, by the opt-out `web.any_address_site`. A mail also takes two of
-   the server's streams, so about half as many can be fetched at once: 60 and not 115, with
-   `STET_MEMORY=64M`. The other choices are:
-   - A Unix socket in `DATA`. That was tried and works, but needs `may connect to anything`.
-   - Reading DATA/blobs directly, whose layout isn't documented.
-   - Keeping a second copy of each upload, which doubles the disk, and leaves out those already stored.
-   - Going back to `blobs.read`, if a later kit documents it. That would be the simplest.
+None.
 
 ## Rules that must always hold
 1. An issue is only sent if the sender's stated part and the rest of the mail together fit its limit,
@@ -24,7 +11,7 @@
 3. Each asset appears exactly once, as an attachment or a link, and one that the writer marked is
    always attached.
 4. A sent issue's manifest, mail and links never change, confirmed or not. A link gives the same file
-   forever, and nothing cleans it away.
+   forever. No cleanup or removal takes a file that a sent issue links or attaches.
 5. Only what the writer scored and approved goes out, and readers can't fetch anything else.
 6. A sent issue stays listed as unconfirmed until it's confirmed, through any restart, and is never
    offered for sending again.
@@ -34,6 +21,8 @@
 9. Removing a key's uploads removes nobody else's version, and changes no remaining score, mark or
    text. It happens whole or not at all, even through a crash.
 10. An issue is never sent with a version that was removed.
+11. The second, private server, and the access that package.stet gives for it, are only for reading
+    stored files.
 
 ## Other rules
 - A link scores 0. Only attached versions count toward the total.
