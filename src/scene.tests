@@ -107,6 +107,23 @@ pub fn fete_picture() -> Text { "fete ".repeat(1140) }
 
 pub const fete_text = `{"subject":"Week 1","plain":"Dear reader,\nSee you at the fête.\n"}`
 
+// Returns the path of a draft with no text, which attaches `fete` and links `map`.
+pub fn week_draft() -> Text {
+  issue = fete_draft()
+  _ = give_score(new_version(writer(), issue, "map", map_picture()), 80)
+  issue
+}
+
+// The same, with a text, and approved.
+pub fn week_issue() -> Text {
+  issue = week_draft()
+  _ = writer().put("{issue}/text", fete_text)
+  _ = writer().post("{issue}/approval", "")
+  issue
+}
+
+pub fn map_picture() -> Text { "a map ".repeat(15_000) }
+
 pub fn put_text(issue: Str, subject: Str, plain: Str, html: Str? = none) -> Reply {
   form = json.object().put("subject", subject).put("plain", plain).put("html", html)
   writer().put("{issue}/text", form.finish())
@@ -115,6 +132,15 @@ pub fn put_text(issue: Str, subject: Str, plain: Str, html: Str? = none) -> Repl
 // By default, the sender's own part just fills the reserve of a `new_issue`.
 pub fn send_issue(by: TestClient, issue: Str, own_bytes: Int = 100) -> Reply {
   by.post("{issue}/send", json.object().put("own_bytes", own_bytes).finish())
+}
+
+// `has_text` is any JSON.
+pub fn send_stating(by: TestClient, issue: Str, has_text: Str, own_bytes: Int = 50) -> Reply {
+  by.post("{issue}/send", "\{\"own_bytes\":{own_bytes},\"has_text\":{has_text}}")
+}
+
+pub fn expect_conflict(reply: Reply, code: Str) {
+  expect reply.status() == 409 and reply.text_at("error") == code
 }
 
 // Sends each request that would change a sample issue if it were a draft.

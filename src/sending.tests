@@ -5,6 +5,7 @@ import ./mail
 import ./scene {
   contributor, fete_draft, fete_text, fete_issue, fete_picture, give_score, new_version, link_path,
   send_issue, mailer, new_issue, Sample, sample_issue, try_every_edit, with_server, writer,
+  expect_conflict, send_stating, week_draft, week_issue,
 }
 
 with scenarios
@@ -250,6 +251,27 @@ test "a send that races a lower limit is only measured against the limit that it
 fn in_outbox(list: Str) -> List<Text> {
   outbox = writer().get("/outbox")
   List.filled_by(outbox.int_at("{list}.size"), i => "/issues/{outbox.text_at("{list}.{i}.id")}")
+}
+
+test "a sender that saw no text is refused once one has been approved" {
+  with_server(() => {
+    (issue, sender) = (week_draft(), mailer())
+    _ = writer().post("{issue}/approval", "")
+    expect sender.get("/outbox").json_at("issues.0.has_text") == "false"
+    expect_conflict(send_stating(sender, issue, "true"), "changed")
+
+    _ = writer().delete("{issue}/approval")
+    _ = writer().put("{issue}/text", fete_text)
+    _ = writer().post("{issue}/approval", "")
+    expect_conflict(send_stating(sender, issue, "false"), "changed")
+    expect send_stating(sender, issue, `"yes"`).status() == 400
+    expect in_outbox("issues") == [issue] and in_outbox("unconfirmed").is_empty()
+
+    expect send_stating(sender, issue, "true").status() == 200
+    expect_conflict(send_stating(sender, issue, "false"), "already_sent")
+    expect send_issue(sender, week_issue(), 50).status() == 200
+    expect send_stating(sender, week_issue(), "null").status() == 200
+  })
 }
 
 test "a sender that lost an issue's id finds it after a restart, but isn't offered it as new" {
