@@ -72,22 +72,24 @@ fn view_unconfirmed(state: State, id: Str) -> Unconfirmed {
 }
 
 // `own_bytes` is the size of what the sender writes. That's headers such as From and To, and the
-// first part too if the issue has no text.
-data SendForm is Json { own_bytes: ByteCount }
+// first part too if the issue has no text. `has_text` says which of those the sender has prepared.
+data SendForm is Json { own_bytes: ByteCount, has_text: Bool? }
 
 // This succeeds only once, so that two senders don't both mail an issue.
 fn send(sender: Sender, request: Request, id: Str, form: SendForm) -> Response {
   database.write(request, sender.caller, (state, tx) => {
     issue = state.unsent(id)
-    manifest = manifest_to_send(issue, form.own_bytes)
+    manifest = manifest_to_send(issue, form)
     state.issues.put(id, Issue { ..issue, stage: :sent(manifest, tx.now) })
     state.unconfirmed.put(id, ())
     http.json_of(200, manifest_view.view(id, issue, manifest))
   })
 }
 
-fn manifest_to_send(issue: Issue, own_bytes: ByteCount) -> Manifest {
-  claim if issue.stage is :approved(manifest) and fits(own_bytes, manifest, issue.limit_bytes) {
+fn manifest_to_send(issue: Issue, form: SendForm) -> Manifest {
+  claim if issue.stage is :approved(manifest)
+      and (form.has_text, issue.text) is (none, _) | (some(true), some(_)) | (some(false), none)
+      and fits(form.own_bytes, manifest, issue.limit_bytes) {
     succeeds and result == manifest
   } else {
     fails
@@ -95,7 +97,7 @@ fn manifest_to_send(issue: Issue, own_bytes: ByteCount) -> Manifest {
 
   :approved(manifest) =
     issue.stage else fail error.conflict("the issue isn't approved", code: "not_approved")
-  mail_bytes = own_bytes + manifest.added_bytes()
+  mail_bytes = form.own_bytes + manifest.added_bytes()
   if mail_bytes > issue.limit_bytes {
     fail error.conflict("the mail would have {mail_bytes} bytes", code: "too_large")
   }

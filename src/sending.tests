@@ -274,6 +274,37 @@ test "a sender that saw no text is refused once one has been approved" {
   })
 }
 
+test "a send that races a text's arrival or deletion only succeeds if its sender was right" {
+  with_server(() => {
+    (had_text, stated) = (each(false, true), each(false, true))
+    (issue, sender) = (fete_draft(), mailer())
+    if had_text { _ = writer().put("{issue}/text", fete_text) }
+    _ = writer().post("{issue}/approval", "")
+    replies = simulate(only: [], () => tasks.map_index(2, i => {
+      if i == 0 { return send_stating(sender, issue, "{stated}") }
+      _ = writer().delete("{issue}/approval")
+      _ = if had_text {
+        writer().delete("{issue}/text")
+      } else {
+        writer().put("{issue}/text", fete_text)
+      }
+
+      writer().post("{issue}/approval", "")
+    }))
+
+    // A sender that lost the race tries again, without looking at the outbox.
+    sent = if replies[0].status() == 200 {
+      replies[0]
+    } else {
+      send_stating(sender, issue, "{stated}")
+    }
+
+    was_right = stated == (writer().get("{issue}/text").status() == 200)
+    if was_right { expect sent.status() == 200 } else { expect_conflict(sent, "changed") }
+    expect writer().get(issue).text_at("stage") == if was_right { "sent" } else { "approved" }
+  })
+}
+
 test "a sender that lost an issue's id finds it after a restart, but isn't offered it as new" {
   with_server(() => {
     (a, b, sender) = (fete_issue(), fete_issue(), mailer())
