@@ -39,7 +39,7 @@ This takes a text and a picture from a draft to a finished mail:
     api $issue/mail    # A writer can read it before approving it.
     api $issue/approval -X POST
     printf 'From: news@example.com\r\nTo: reader@example.com\r\n' > week1.eml
-    api $issue/send --json "{\"own_bytes\":$(wc -c < week1.eml)}"
+    api $issue/send --json "{\"own_bytes\":$(wc -c < week1.eml),\"has_text\":true}"
     api $issue/mail >> week1.eml
     api $issue/mailed -X POST    # A sending program does this once the mail has gone.
     curl -sS 127.0.0.1:8080/files/${issue#/issues/}/$version | cmp - fete.jpg
@@ -66,7 +66,7 @@ to `sent`, and only a draft can be edited. Below, `…` is `/issues/:id`, and `�
 | `GET …/plan` | writer | Previews the manifest |
 | `POST …/approval`, `DELETE` | writer | Saves the manifest, or makes the issue a draft again |
 | `GET /outbox` | sender | Lists the approved `issues` (`id`, `title`, `boundary`, `room_bytes`, `has_text`), and the sent ones that are `unconfirmed` (`id`, `title`, `sent_at`). Each list has the oldest issue first |
-| `POST …/send` | sender | Takes `own_bytes`. If the mail fits, marks the issue as sent, for good, and returns its manifest. It succeeds once |
+| `POST …/send` | sender | Takes `own_bytes` and an optional `has_text`. If the mail fits, marks the issue as sent, for good, and returns its manifest. It succeeds once |
 | `POST …/mailed` | sender | Confirms that a sent issue was mailed, for good. It may be repeated |
 | `GET …/manifest`, `GET …/files/:version_id` | sender | Gets a sent issue's manifest or files |
 | `GET …/mail` | sender | Gets the finished mail, as `message/rfc822`, or 404 `no_text`. A sender gets 409 `not_sent` until the issue is sent. A writer may fetch it at any stage, and a draft's follows its plan |
@@ -81,14 +81,15 @@ write safely, send an `Idempotency-Key` header.
 The sending program finds an issue in the outbox's `issues`, builds and measures its own part, and
 takes these steps. If the issue `has_text`, its own part is only headers such as From and To.
 
-1. `POST …/send` with that size as `own_bytes`. This gives the manifest, makes the links work, and
-   moves the issue to `unconfirmed`. It's never in `issues` again.
+1. `POST …/send` with that size as `own_bytes`, and the `has_text` that the outbox showed. This gives
+   the manifest, makes the links work, and moves the issue to `unconfirmed`. It's never in `issues` again.
 2. `GET …/mail`, and put its own part in front. Discard a download that's short of its Content-Length,
    and fetch it again. Without a text, build the mail from the manifest instead, as below.
 3. `POST …/mailed`, once the mail has gone. This takes it out of `unconfirmed`.
 
-A sending program that ignores `has_text` would mail its own text in place of the approved one, so
-update it before any issue gets a text.
+If the issue has gained or lost its text since the outbox was read, `send` gives 409 `changed`. The
+issue stays approved, so read the outbox again. A `has_text` that's left out or null isn't checked, so
+such a sending program could mail its own text in place of the approved one.
 
 **An unconfirmed issue may or may not have reached readers,** since a sender can crash before it mails
 one, or just after. So check your mail server's records. If it didn't go, the mail and the manifest

@@ -97,6 +97,10 @@ fn manifest_to_send(issue: Issue, form: SendForm) -> Manifest {
 
   :approved(manifest) =
     issue.stage else fail error.conflict("the issue isn't approved", code: "not_approved")
+  if form.has_text is some(stated) and stated != (issue.text is not none) {
+    fail error.conflict("the issue's has_text isn't what was stated", code: "changed")
+  }
+
   mail_bytes = form.own_bytes + manifest.added_bytes()
   if mail_bytes > issue.limit_bytes {
     fail error.conflict("the mail would have {mail_bytes} bytes", code: "too_large")

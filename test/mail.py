@@ -52,7 +52,8 @@ try:
     token = call("POST", "/keys", {"name": "mailer", "role": "sender"})["token"]
     [waiting] = call("GET", "/outbox", token=token)["issues"]
     own_part = build_own_part(waiting["boundary"])
-    manifest = call("POST", f"/issues/{waiting['id']}/send", {"own_bytes": len(own_part)}, token)
+    form = {"own_bytes": len(own_part), "has_text": waiting["has_text"]}
+    manifest = call("POST", f"/issues/{waiting['id']}/send", form, token)
     message = build_mail(own_part, manifest, token)
     assert LIMIT - len(message) == waiting["room_bytes"] - len(own_part) >= 0
     mail = email.message_from_bytes(message, policy=email.policy.SMTP)
