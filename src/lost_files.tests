@@ -116,3 +116,80 @@ test "neither an unused version nor a repeat of a send needs its file" {
     expect_conflict(send_issue(sender, issue, 50), "already_sent")
   })
 }
+
+// A position is counted back from the end of the file, and wraps around. A file that's `swapped` is
+// replaced by another upload of the same size, whose checksums are right.
+type Harm = lost | cut(at: u32) | flipped(at: u32) | swapped
+
+// A long file is read in several chunks, so its harm may only show after its reply has begun.
+data Upload { is_long: Bool, is_marked: Bool, harm: Harm? }
+
+type Uploads = List<Upload> where 1 <= it.size <= 3
+
+fn Stored.suffer(self, harm: Harm, twin: Stored) {
+  last = @bytes.size - 1
+  match harm {
+    :lost => @lose()
+    :cut(at) => @cut_to(last - Int(at) % @bytes.size)
+    :flipped(at) => @flip_bit(last - Int(at) % @bytes.size)
+    :swapped => write_file(@path, twin.bytes)
+  }
+}
+
+// These aren't in the order of their names.
+const asset_names: [Str] = ["a9", "a10", "B"]
+
+fn expect_sent_only_if_whole(uploads: Uploads) {
+  with_server(() => {
+    (issue, sender) = (scene.new_issue(limit_bytes: 1 << 20), mailer())
+    for i, upload in uploads {
+      (name, repeats) = (asset_names[i], if upload.is_long { 10_000 } else { 1 })
+      _ = new_version(writer(), issue, name, "twin {name};".repeat(repeats))
+
+      // With a score of 0, a long file is only attached if it's marked.
+      _ = give_score(new_version(writer(), issue, name, "used {name};".repeat(repeats)), 0)
+      if upload.is_marked { _ = scene.require_attachment(issue, name) }
+    }
+
+    approved = writer().post("{issue}/approval", "")
+    var harmed = List<(Text, Stored)>()
+    for i, upload in uploads {
+      name = asset_names[i]
+      (used, twin) = (stored_file("used {name};"), stored_file("twin {name};"))
+      twin.lose()
+      used.suffer(upload.harm else continue, twin)
+      harmed.push((name, used))
+    }
+
+    harmed.sort_by(it => it.0[..])
+    for (name, file) in harmed {
+      expect_unreadable(send_issue(sender, issue), name)
+      expect writer().get(issue).text_at("stage") == "approved"
+      file.put_back()
+    }
+
+    expect send_issue(sender, issue).body == approved.body
+  })
+}
+
+test "an issue is sent just if each file that it uses is as it was uploaded" (uploads: Uploads) {
+  expect_sent_only_if_whole(uploads)
+}
+
+test "a cut or a changed bit is found at either end of a long file or in its middle" {
+  at = each(u32(0), 100, 50_000, 80_023)
+  harm = each(Harm.cut(at), Harm.flipped(at))
+  expect_sent_only_if_whole([Upload { is_long: true, is_marked: false, harm }])
+}
+
+test "a file isn't taken for whole because an earlier send found it so" {
+  with_server(() => {
+    issue = week_issue()
+    (fete, map) = (stored_file(fete_picture()), stored_file(map_picture()))
+    map.lose()
+    expect_unreadable(send_issue(writer(), issue), "map")
+    map.put_back()
+    fete.flip_bit(0)
+    expect_unreadable(send_issue(writer(), issue), "fete")
+  })
+}
