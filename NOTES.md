@@ -23,7 +23,8 @@ None.
 10. An issue is never sent with a version that was removed.
 11. The second, private server, and the access that package.stet gives for it, are only for reading
     stored files.
-12. An issue is never sent with a `has_text` other than its sender stated.
+12. An issue is never sent with a file that was lost or damaged before `send` was called, or with a
+    `has_text` other than its sender stated.
 
 ## Other rules
 - A link scores 0. Only attached versions count toward the total.
@@ -72,7 +73,10 @@ None.
 - An approved manifest keeps its links' addresses, even if `PUBLIC_URL` changes.
 - An approval gets 409 `changed` if the issue is edited while it's being planned.
 - `own_bytes` has the same range as `reserved_bytes`, and may be above the reserve. `send` refuses
-  with 400 first, then `not_approved` or `already_sent`, `changed`, and last `too_large`.
+  with 400 first, then `not_approved` or `already_sent`, `changed`, `too_large`, and last `unreadable`.
+- A `send` also gets `changed` if the issue is given another manifest while its files are being read.
+- If the service is too busy to read the files, or stops first, `send` gives 503 and not `unreadable`.
+- A `send` has no time limit, and goes on if its caller hangs up.
 - A `send` that's repeated with its `Idempotency-Key` gets the first reply, even once the issue is
   confirmed. So that reply doesn't show that the issue still has to be mailed.
 - Confirming an issue that hasn't been sent gives 409 `not_sent`.

@@ -15,14 +15,22 @@ Build it with `stet build`, which writes tmp/main. Then:
 |-|-|
 | `WRITER_TOKENS` | Each writer's `name:token`, with commas between |
 | `PUBLIC_URL` | Where readers reach the service. It's in every link, so it has to keep working. If it has a path, a proxy has to strip that |
-| `DATA` | The folder for its data and files, which is data/ by default. Back it up |
+| `DATA` | The folder for its data and files, which is data/ by default |
 | `DATA_THERE` | Set it to 1 after the first start. Otherwise a mistyped `DATA` starts an empty service, where every link gives 404 |
 | `HOST`, `PORT` | Where it listens, which is 127.0.0.1:8080 by default |
 | `HOSTS` | The host names that it answers to, including the one in `PUBLIC_URL`, or else every link gives 421 |
 | `STET_BEHIND_PROXY` | Set it to `https` behind a TLS proxy, so that a busy server can tell readers apart |
 
-It also listens on a free port of 127.0.0.1, from which it fetches a mail's attachments. Only the
-service itself can use that port, and it has to be able to connect to it.
+It also listens on a free port of 127.0.0.1, from which it reads stored files for a mail or a `send`.
+Only the service itself can use that port, and it has to be able to connect to it.
+
+**To make a whole backup,** stop the service, wait until it has exited, and copy all of `DATA`, along
+with any subfolder that's a link to another disk. Only then start it again.
+
+    tar -czhf backup.tar.gz -C "${DATA:-data}" .
+
+A copy that's made while it runs can lack files, and still start with no warning. To restore a backup,
+unpack it into an empty folder, and start the service with that as `DATA`.
 
 This takes a text and a picture from a draft to a finished mail:
 
@@ -66,7 +74,7 @@ to `sent`, and only a draft can be edited. Below, `…` is `/issues/:id`, and `�
 | `GET …/plan` | writer | Previews the manifest |
 | `POST …/approval`, `DELETE` | writer | Saves the manifest, or makes the issue a draft again |
 | `GET /outbox` | sender | Lists the approved `issues` (`id`, `title`, `boundary`, `room_bytes`, `has_text`), and the sent ones that are `unconfirmed` (`id`, `title`, `sent_at`). Each list has the oldest issue first |
-| `POST …/send` | sender | Takes `own_bytes` and an optional `has_text`. If the mail fits, marks the issue as sent, for good, and returns its manifest. It succeeds once |
+| `POST …/send` | sender | Takes `own_bytes` and an optional `has_text`. If the mail fits and its files are whole, marks the issue as sent, for good, and returns its manifest. It succeeds once |
 | `POST …/mailed` | sender | Confirms that a sent issue was mailed, for good. It may be repeated |
 | `GET …/manifest`, `GET …/files/:version_id` | sender | Gets a sent issue's manifest or files |
 | `GET …/mail` | sender | Gets the finished mail, as `message/rfc822`, or 404 `no_text`. A sender gets 409 `not_sent` until the issue is sent. A writer may fetch it at any stage, and a draft's follows its plan |
@@ -90,6 +98,11 @@ takes these steps. If the issue `has_text`, its own part is only headers such as
 If the issue has gained or lost its text since the outbox was read, `send` gives 409 `changed`. The
 issue stays approved, so read the outbox again. A `has_text` that's left out or null isn't checked, so
 such a sending program could mail its own text in place of the approved one.
+
+`send` first reads every file that the issue links or attaches, which took 8 seconds for 8 GiB, so allow
+it time. If one isn't as it was uploaded, it gives 409 `unreadable`, whose `field` is the first such
+asset by name. The issue stays approved. Put the file back from a backup, or have a writer reopen the
+issue and replace that version.
 
 **An unconfirmed issue may or may not have reached readers,** since a sender can crash before it mails
 one, or just after. So check your mail server's records. If it didn't go, the mail and the manifest

@@ -1,5 +1,5 @@
 #!/usr/bin/env python3
-"""Fills an issue with 8 GiB of files, checks that one more byte is refused, and fetches its mail.
+"""Fills an issue with 8 GiB of files, checks that one more byte is refused, sends it and fetches its mail.
 
 It needs that much room in the temporary folder, so the gate doesn't run it. Run `stet build` first.
 """
@@ -8,6 +8,8 @@ import pathlib
 import socket
 import sys
 import tempfile
+import time
+from concurrent.futures import ThreadPoolExecutor
 
 FILES, FILE_BYTES = 32, 256 << 20
 PROJECT = pathlib.Path(__file__).resolve().parent.parent
@@ -18,6 +20,21 @@ os.environ.update(PROGRAM=str(PROJECT / "tmp/main"), PORT=str(port), URL=f"http:
 sys.dont_write_bytecode = True
 sys.path.insert(0, str(PROJECT / "test"))
 from service import call, new_issue, open_reply, set_text, start, try_upload
+
+
+def send_beside_other_writes(issue):
+    began, waits = time.monotonic(), []
+    with ThreadPoolExecutor(1) as pool:
+        sending = pool.submit(call, "POST", f"{issue}/send", {"own_bytes": 0, "has_text": True})
+        while not sending.done():
+            asked = time.monotonic()
+            new_issue(0, 0)
+            waits.append(time.monotonic() - asked)
+            time.sleep(0.01)
+    print(f"the send took {time.monotonic() - began:.0f} s, and another write at most {max(waits):.2f} s")
+    assert max(waits) < 1
+    return sending.result()
+
 
 with tempfile.TemporaryDirectory() as folder:
     os.chdir(folder)
@@ -38,6 +55,7 @@ with tempfile.TemporaryDirectory() as folder:
         set_text(issue, "Week 1", "é" * 100_000, "é" * 100_000)
         manifest = call("POST", f"{issue}/approval")
         assert len(manifest["attachments"]) == FILES
+        assert send_beside_other_writes(issue) == manifest
         with open_reply("GET", f"{issue}/mail") as reply:
             mail_bytes = sum(map(len, iter(lambda: reply.read(1 << 20), b"")))
             assert mail_bytes == int(reply.headers["Content-Length"]) == manifest["message_bytes"]

@@ -1,6 +1,9 @@
 // Harms stored files, and checks that no issue is sent with one that a reader couldn't get.
 import io
-import server/scenarios { anonymous, kill, read_file_bytes, remove_file, Reply, start, write_file }
+import tasks
+import server/scenarios {
+  anonymous, kill, read_file_bytes, remove_file, Reply, server_log, start, write_file,
+}
 import ./scene {
   expect_conflict, fete_picture, give_score, link_path, mailer, map_picture, new_version,
   send_issue, send_stating, week_draft, week_issue, with_server, writer,
@@ -191,5 +194,59 @@ test "a file isn't taken for whole because an earlier send found it so" {
     map.put_back()
     fete.flip_bit(0)
     expect_unreadable(send_issue(writer(), issue), "fete")
+  })
+}
+
+// Approves an issue of 100 files, so that its send outlasts a few other requests.
+fn long_issue() -> Text {
+  issue = scene.new_issue(limit_bytes: 1 << 20)
+  for i in 0..100 {
+    _ = give_score(new_version(writer(), issue, "a{i}", "a page"), 0)
+  }
+
+  _ = writer().post("{issue}/approval", "")
+  issue
+}
+
+fn send_during(issue: Str, meanwhile: concurrent fn()) -> Reply {
+  (reply, _) = tasks.all(
+    () => send_issue(writer(), issue),
+    () => {
+      while not server_log(0).any(line => line.contains("POST /issues/:id/send")) {
+        _ = anonymous().get("/healthz")
+      }
+
+      meanwhile()
+    },
+  )
+
+  reply
+}
+
+test "other writes go on while a send reads its files" {
+  with_server(() => {
+    issue = long_issue()
+    reply = send_during(issue, () => {
+      expect send_issue(writer(), scene.fete_issue()).status() == 200
+      expect writer().get(issue).text_at("stage") == "approved"
+    })
+
+    expect reply.status() == 200
+  })
+}
+
+test "the files that a send has read don't vouch for a new approval's" {
+  with_server(() => {
+    (issue, replaced, is_approved_again) = (long_issue(), each("a0", "a99"), each(false, true))
+    reply = send_during(issue, () => {
+      _ = writer().delete("{issue}/approval")
+      _ = writer().delete("{issue}/assets/{replaced}")
+      _ = give_score(new_version(writer(), issue, replaced, "the menu"), 0)
+      stored_file("the menu").lose()
+      if is_approved_again { expect writer().post("{issue}/approval", "").status() == 200 }
+    })
+
+    expect_conflict(reply, if is_approved_again { "changed" } else { "not_approved" })
+    if is_approved_again { expect_unreadable(send_issue(writer(), issue), replaced) }
   })
 }

@@ -5,6 +5,7 @@
 // It may also crash before it mails one, so a sent issue is listed as unconfirmed until it says so.
 import error
 import json { Json }
+import settings
 import server/http { Request, Response }
 import server/verbs { Verbs }
 import ./access { Sender }
@@ -13,10 +14,14 @@ import ./manifest_view { ManifestView }
 import ./plan { Manifest }
 import ./selection { Frame, size_of }
 import ./state { ByteCount, database, Issue, State }
+import ./stored_files
+
+// `send` reads all the files that its issue uses, which may be 8 GiB.
+const reading_files = http.Options { time_limit: forever }
 
 pub fn add_routes(edit router: http.Router<Text>) {
   router.read("GET /outbox", outbox)
-  router.write("POST /issues/:id/send", send)
+  router.with(reading_files, group => group.write("POST /issues/:id/send", send))
   router.write("POST /issues/:id/mailed", confirm_mailed)
   router.read("GET /issues/:id/manifest", show_manifest)
   router.stream("GET /issues/:id/files/:version_id", download)
@@ -77,12 +82,38 @@ data SendForm is Json { own_bytes: ByteCount, has_text: Bool? }
 
 // This succeeds only once, so that two senders don't both mail an issue.
 fn send(sender: Sender, request: Request, id: Str, form: SendForm) -> Response {
+  // Reading files inside the change would hold up every other write. Refusals are still left to the
+  // change, so that a repeat of a send that succeeded gets the first reply.
+  candidate: Manifest? =
+    database.read(request, state => some(manifest_to_send(state.issue(id), form)) catch _ { none })
+  unreadable = if candidate is some(it) { first_unreadable(id, it) } else { none }
+
   database.write(request, sender.caller, (state, tx) => {
     issue = state.unsent(id)
     manifest = manifest_to_send(issue, form)
+    if candidate != manifest {
+      fail error.conflict("the issue was approved afresh during the send", code: "changed")
+    }
+
+    if unreadable is some(asset) {
+      fail error.with_field(error.conflict("a file is lost or damaged", code: "unreadable"), asset)
+    }
+
     state.issues.put(id, Issue { ..issue, stage: :sent(manifest, tx.now) })
     state.unconfirmed.put(id, ())
     http.json_of(200, manifest_view.view(id, issue, manifest))
+  })
+}
+
+// A manifest's entries are in the order of their assets' names.
+fn first_unreadable(id: Str, manifest: Manifest) -> Text? {
+  reader = settings.Given<stored_files.Reader>.get()
+  http.finish_before_shutdown(() => {
+    for entry in manifest.entries {
+      if not reader.is_whole(id, entry.asset, entry.version) { return some(copy entry.asset) }
+    }
+
+    none
   })
 }
 

@@ -14,7 +14,7 @@ import server/auth
 import server/http { Anyone, Request }
 import server/verbs { Verbs }
 import ./assets
-import ./state { database }
+import ./state { database, Version }
 
 data Secret is http.Header { x_secret: Text }
 
@@ -42,16 +42,35 @@ pub fn Reader.each_chunk(
   version_id: Str,
   add: fn([u8]) fails error.Error,
 ) {
+  @fetch(id, name, version_id, add) catch web.SendResult(_) {
+    fail error.new(503, "an attachment couldn't be read")
+  }
+}
+
+// Reads the version's file to its end, and says whether it's what was uploaded. The store's own
+// checksums aren't enough, since they pass another upload of the same size. Like `each_chunk`, this
+// belongs inside `http.finish_before_shutdown`.
+pub fn Reader.is_whole(self, id: Str, name: Str, version: Version) -> Bool {
+  var hash = sha256.Sha256()
+  @fetch(id, name, version.id, chunk => hash.add(chunk)) catch web.SendResult(outcome) {
+    if outcome.status() is some(404 | 410) or outcome is :truncated(_, :ended_early) {
+      return false
+    }
+
+    // A writer shouldn't be told to replace a file because the service is busy or stopping.
+    fail error.new(503, "a file couldn't be checked")
+  }
+
+  codec.hex(hash.digest()) == version.file.sha256
+}
+
+fn Reader.fetch(self, id: Str, name: Str, version_id: Str, add: fn([u8]) fails error.Error) {
   wanted = web.Request { max_body: system.no_limit, timeout: 1m }
 
   // The pool ends with the call, since an idle connection would hold up a shutdown.
   with Tls = tls.Off {}, Http = client.new_pool() {
-    {
-      var call = @server.open("/stored/{id}/{name}/{version_id}", wanted), chunk = List<u8>()
-      while call.next(edit chunk) { add(chunk) }
-    } catch web.SendResult(_) {
-      fail error.new(503, "an attachment couldn't be read")
-    }
+    var call = @server.open("/stored/{id}/{name}/{version_id}", wanted), chunk = List<u8>()
+    while call.next(edit chunk) { add(chunk) }
   }
 }
 
@@ -80,7 +99,12 @@ fn download(
   }
 
   version = database.read(request, state => state.asset(id, name).version(version_id))
-  assets.send_file(request, version, edit out)
+
+  // The library's own status for a lost or damaged file is 503, which a busy server gives too.
+  assets.send_file(request, version, edit out) catch failure {
+    if failure.cause is :busy | :no_memory | :stopped { fail failure }
+    fail error.new(410, "the file can't be read")
+  }
 }
 
 const started = tasks.Notify.new()
