@@ -8,7 +8,8 @@ import ./scene {
 
 with scenarios
 
-const nothing_removed = `{"versions_removed":0,"bytes_freed":0,"reopened":[]}`
+const nothing_removed =
+  `{"versions_removed":0,"bytes_freed":0,"reopened":[],"versions_kept":0,"kept_in":[]}`
 
 data Team { ann: TestClient, anns_key: Text, bob: TestClient }
 
@@ -56,13 +57,23 @@ fn approve(issue: Str) -> Reply {
   manifest
 }
 
-fn reply_of(versions: Int, bytes: Int, reopened: [Text] = []) -> Text {
+fn reply_of(
+  versions: Int,
+  bytes: Int,
+  reopened: [Text] = [],
+  kept: Int = 0,
+  kept_in: [Text] = [],
+) -> Text {
   json.object()
     .put("versions_removed", versions)
     .put("bytes_freed", bytes)
-    .put("reopened", reopened.map(issue => copy issue.trim_prefix("/issues/")))
+    .put("reopened", ids_of(reopened))
+    .put("versions_kept", kept)
+    .put("kept_in", ids_of(kept_in))
     .finish()
 }
+
+fn ids_of(issues: [Text]) -> List<Text> { issues.map(issue => copy issue.trim_prefix("/issues/")) }
 
 fn expect_only_bobs(shared: Shared) {
   listed = writer().get("{shared.issue}/assets")
@@ -83,7 +94,8 @@ test "a key's versions go, scored or not, and their files are freed, but the key
 
     removal = team.remove_anns()
     expect removal.status() == 200
-    expect removal.body == `{"versions_removed":3,"bytes_freed":6000,"reopened":[]}`
+    expect removal.body
+      == `{"versions_removed":3,"bytes_freed":6000,"reopened":[],"versions_kept":0,"kept_in":[]}`
     plan = writer().get("{shared.issue}/plan")
     expect plan.int_at("total_score") == 40 and plan.int_at("message_bytes") == 4595
     expect team.remove_anns().body == nothing_removed
@@ -163,13 +175,44 @@ test "a sent issue keeps what it links or attaches, whoever uploaded that" {
     (manifest, mail) = (send_issue(writer(), issue), writer().get("{issue}/mail").body)
     if each(false, true) { _ = writer().post("{issue}/mailed", "") }
 
-    expect team.remove_anns().body == reply_of(1, 8000)
+    expect team.remove_anns().body == reply_of(1, 8000, kept: 2, kept_in: [issue])
     wait(1h)
     expect writer().get("{issue}/manifest").body == manifest.body
     expect writer().get("{issue}/mail").body == mail
     expect anonymous().get(link_path(manifest)).body == picture(9000)
     attached = manifest.text_at("attachments.0.version_id")
     expect writer().get("{issue}/files/{attached}").body == picture(5700)
+  })
+}
+
+fn new_week(fete_by: TestClient, map_by: TestClient) -> Text {
+  issue = new_draft()
+  _ = upload(fete_by, issue, "fete", 5700, 80)
+  _ = upload(map_by, issue, "map", 90_000, 80)
+  _ = writer().put("{issue}/text", fete_text)
+  issue
+}
+
+test "a removal says how many of the key's versions stay, and in which issues" {
+  with_team(team => {
+    Team { ann, bob, .. } = team
+    weeks = [new_week(ann, ann), new_week(bob, bob), new_week(bob, ann)]
+    _ = upload(ann, weeks[0], "fete", 300)
+    for issue in reverse weeks {
+      _ = approve(issue)
+      expect send_issue(writer(), issue, 50).status() == 200
+    }
+
+    _ = upload(ann, new_draft(), "fete", 100)
+    expect team.remove_anns().body == reply_of(2, 400, kept: 3, kept_in: [weeks[0], weeks[2]])
+    expect team.remove_anns().body == reply_of(0, 0, kept: 3, kept_in: [weeks[0], weeks[2]])
+
+    wendys = new_week(writer(), writer())
+    _ = approve(wendys)
+    expect send_issue(writer(), wendys, 50).status() == 200
+    for id in ["wendy", "nobody"] {
+      expect writer().delete("/keys/{id}/uploads").body == nothing_removed
+    }
   })
 }
 
@@ -258,7 +301,8 @@ test "a removal that races a send either reopens the issue, or leaves it what it
     }))
 
     if replies[1].status() == 200 {
-      expect replies[0].body == nothing_removed and replies[1].body == manifest.body
+      expect replies[0].body == reply_of(0, 0, kept: 1, kept_in: [shared.issue])
+      expect replies[1].body == manifest.body
       expect writer().get(shared.anns).body == picture(5700)
     } else {
       expect replies[0].body == reply_of(1, 5700, [shared.issue])
