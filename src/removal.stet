@@ -16,7 +16,13 @@ pub fn add_routes(edit router: http.Router<Text>) {
   router.with(any_size, group => group.write("DELETE /keys/:id/uploads", remove))
 }
 
-data Removal is Json { versions_removed: Int = 0, bytes_freed: Int = 0, reopened: List<Text> = [] }
+data Removal is Json {
+  versions_removed: Int = 0,
+  bytes_freed: Int = 0,
+  reopened: List<Text> = [],
+  versions_kept: Int = 0,
+  kept_in: List<Text> = [],
+}
 
 // This is one change, so that it's saved whole or not at all.
 fn remove(writer: Writer, request: Request, id: Str) -> Response {
@@ -36,6 +42,11 @@ fn remove_uploads(edit state: State, key_id: Str) -> Removal {
   claim every id: Text { is_done_with(old state, state, id, key_id) }
   claim identical(state.keys, (old state).keys)
     and identical(state.unconfirmed, (old state).unconfirmed)
+
+  // Each of the key's versions is counted once, and as kept just if it's still there.
+  claim result.versions_removed + result.versions_kept == count_versions(old state, key_id)
+  claim result.versions_kept == count_versions(state, key_id)
+  claim lists_the_issues(result.kept_in, state, key_id)
 
   ids = state.issues.keys_in(:all)  // These sort by age.
   var removal = Removal {}
@@ -141,4 +152,19 @@ spec fn stays(version: Version, issue: Issue, key_id: Str) -> Bool {
   version.uploader_id != key_id
     or (issue.stage is :sent(manifest, _)
       and any entry in manifest.entries { entry.version.id == version.id })
+}
+
+spec fn count_versions(state: State, key_id: Str) -> Int {
+  state.assets.sum(asset => asset.versions.count(it => it.uploader_id == key_id))
+}
+
+// The ids are of just the issues that have one of the key's versions, each once, and in order.
+spec fn lists_the_issues(ids: [Text], state: State, key_id: Str) -> Bool {
+  (every i in 1..ids.size { ids[i - 1] < ids[i] }) and every id: Text {
+    ids.has(id) == any name: Text {
+      state.issues.row(id) is not none
+        and state.assets.row((id, name)) is some(asset)
+        and any it in asset.versions { it.uploader_id == key_id }
+    }
+  }
 }
