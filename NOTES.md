@@ -25,6 +25,7 @@ None.
     stored files.
 12. An issue is never sent with a file that was lost or damaged before `send` was called, or with a
     `has_text` other than its sender stated.
+13. A removal counts each of the key's versions exactly once, as removed or as kept.
 
 ## Other rules
 - A link scores 0. Only attached versions count toward the total.

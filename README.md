@@ -61,7 +61,7 @@ to `sent`, and only a draft can be edited. Below, `…` is `/issues/:id`, and `�
 |-|-|-|
 | `POST /keys` | writer | Takes a `name` and a `role` (`contributor` or `sender`), and shows a `token` once |
 | `GET /keys`, `DELETE /keys/:id` | writer | Lists or revokes keys |
-| `DELETE /keys/:id/uploads` | writer | Removes the versions that a key uploaded, even once it's revoked, **except those that a sent issue links or attaches**. It gives `versions_removed`, `bytes_freed` and `reopened`, which is the ids of the approved issues that lost one and are drafts again, oldest first. It doesn't revoke the key, so if a token has leaked, do that first |
+| `DELETE /keys/:id/uploads` | writer | Removes the versions that a key uploaded, even once it's revoked, **except those that a sent issue links or attaches**. It gives `versions_removed`, `bytes_freed` and `reopened`, which is the ids of the approved issues that lost one and are drafts again, oldest first. It also gives `versions_kept`, the number that stay, and `kept_in`, the ids of their issues, oldest first. It doesn't revoke the key, so if a token has leaked, do that first |
 | `POST /issues` | writer | Takes `title`, `limit_bytes` and `reserved_bytes` |
 | `PATCH …`, `DELETE …` | writer | Changes any of those, or deletes the draft and its files |
 | `GET /issues?from=&limit=`, `GET …` | contributor | Shows issues, newest first. Pass a page's `next` as `from`. A sent issue has `sent_at`, and `mailed`, which is true once it's confirmed |

@@ -69,6 +69,7 @@ fn Model.take_step(edit self, step: Step) {
     :remove_contributions => {
       (anns, reply) = (@uploads.filter(it => it.is_anns), writer().delete("{@anns_key}/uploads"))
       expect reply.int_at("versions_removed") == anns.size
+      expect reply.int_at("versions_kept") == 0 and reply.int_at("kept_in.size") == 0
       expect reply.int_at("bytes_freed") == anns.sum(it => it.contents.size)
       for upload in anns { @forget(upload) }
     }
@@ -143,6 +144,14 @@ fn Model.expect_best_files(self, manifest: Reply) {
   }
 }
 
+fn Model.expect_used_contributions_kept(self, manifest: Reply) {
+  used = @uploads.count(it => it.is_anns and manifest.contains(it.id))
+  kept_in: List<Text> = if used == 0 { [] } else { [manifest.text_at("id")] }
+  reply = writer().delete("{@anns_key}/uploads")
+  expect reply.int_at("versions_removed") == 0 and reply.int_at("versions_kept") == used
+  expect reply.json_at("kept_in") == json.encode(kept_in)
+}
+
 fn follow(steps: [Step]) {
   with_server(() => {
     (ann, anns_key) = with_new_key("ann", "contributor")
@@ -163,6 +172,7 @@ fn follow(steps: [Step]) {
     manifest = send_issue(writer(), model.issue)
     expect writer().post("{model.issue}/cleanup", "").status() == 200
     model.expect_best_files(manifest)
+    model.expect_used_contributions_kept(manifest)
   })
 }
 

@@ -8,6 +8,8 @@ import server/verbs { Verbs }
 import ./access { Writer, WriterNames }
 import ./state { Asset, database, Issue, State, Version }
 
+part proofs/removal
+
 // A removal can't be split, and nothing limits how many issues it changes. A `time_limit` lets it
 // go past a change's usual second of CPU time, and main.stet lifts the limit on a change's size.
 const any_size = http.Options { time_limit: forever, memory: system.no_limit }
@@ -59,6 +61,9 @@ fn remove_uploads(edit state: State, key_id: Str) -> Removal {
       }
     }
 
+    invariant removal.versions_removed + count_versions(state, key_id)
+      == count_versions(old state, key_id)
+
     issue = state.issues.get(id) else panic("the id was just listed")
     removed = remove_from_assets(edit state, id, issue, key_id)
     removal.versions_removed += removed.size
@@ -69,7 +74,39 @@ fn remove_uploads(edit state: State, key_id: Str) -> Removal {
     }
   }
 
-  removal
+  Removal {
+    ..removal,
+    versions_kept: count_kept(state, key_id),
+    kept_in: issues_that_keep(state, key_id),
+  }
+}
+
+fn count_kept(state: State, key_id: Str) -> Int {
+  claim result == count_versions(state, key_id)
+
+  var total = 0
+  spec var left = state.assets.contents()
+  prove count_in(left, key_id) == count_versions(state, key_id) by {
+    unfold state.assets.sum(asset => asset.versions.count(it => it.uploader_id == key_id))
+  }
+
+  for row in state.assets.all() {
+    invariant left == _rest.rows_left()
+    invariant total + count_in(left, key_id) == count_versions(state, key_id)
+
+    total += row.value().versions.count(it => it.uploader_id == key_id)
+    spec left = left.without(row.key())
+  }
+
+  total
+}
+
+fn issues_that_keep(state: State, key_id: Str) -> List<Text> {
+  claim lists_the_issues(result, state, key_id)
+
+  state.issues.keys_in(:all).filter(id => {
+    state.assets_of(id).any(((_, asset)) => asset.versions.any(it => it.uploader_id == key_id))
+  })
 }
 
 fn remove_from_assets(edit state: State, id: Str, issue: Issue, key_id: Str) -> List<Version> {
@@ -83,6 +120,7 @@ fn remove_from_assets(edit state: State, id: Str, issue: Issue, key_id: Str) -> 
   }
 
   claim result.is_empty() == has_same_assets(old state, state, id)
+  claim result.size + count_versions(state, key_id) == count_versions(old state, key_id)
 
   keys = state.assets.keys_in(:under(id))
   var removed = List<Version>()
@@ -96,10 +134,12 @@ fn remove_from_assets(edit state: State, id: Str, issue: Issue, key_id: Str) -> 
     }
 
     invariant removed.is_empty() == has_same_assets(old state, state, id)
+    invariant removed.size + count_versions(state, key_id) == count_versions(old state, key_id)
 
     asset = state.assets.get(key) else panic("the key was just listed")
     going = asset.versions.filter(version => is_removed(version, issue, key_id))
     if going.is_empty() { continue }
+    proof splits_the_count(asset.versions, issue, key_id)
     state.keep_versions(key, asset, asset.versions.filter(it => not is_removed(it, issue, key_id)))
     removed.append(going)
   }

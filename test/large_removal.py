@@ -32,6 +32,7 @@ def check_removal(approved_issues, sent_issues):
 
         versions = approved_issues + sent_issues * 100 * 15
         expected = {"versions_removed": versions, "bytes_freed": 10 * versions, "reopened": approved}
+        expected |= {"versions_kept": sent_issues * 100, "kept_in": sorted(sent)}
         assert call("DELETE", f"/keys/{key['id']}/uploads") == expected
 
         server.kill()

@@ -1,0 +1,14 @@
+// Why a removal's counts add up.
+part of removal
+
+spec fn count_in(assets: SpecMap<(Text, Text), Asset>, key_id: Str) -> Int {
+  assets.entry_list().sum(row => row.value.versions.count(it => it.uploader_id == key_id))
+}
+
+proof fn splits_the_count(versions: [Version], issue: Issue, key_id: Str) {
+  claim versions.count(it => it.uploader_id == key_id)
+    == versions.filter(it => is_removed(it, issue, key_id)).size
+      + versions
+        .filter(it => not is_removed(it, issue, key_id))
+        .count(it => it.uploader_id == key_id)
+}
