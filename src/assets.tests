@@ -1,8 +1,8 @@
 import tasks
 import server/scenarios { anonymous, count_files_containing, power_loss, start, wait }
 import ./scene {
-  contributor, link_path, sample_issue, give_score, new_issue, new_version, post_file,
-  require_attachment, send_issue, with_server, with_small_issues, writer,
+  contributor, expect_conflict, link_path, sample_issue, give_score, new_issue, new_version,
+  post_file, require_attachment, send_issue, with_server, with_small_issues, writer,
 }
 
 with scenarios
@@ -71,6 +71,34 @@ test "an issue has at most 100 assets, of 16 versions each" {
     expect post_file(carl, issue, "another", "x").text_at("error") == "too_many"
     for _ in 1..16 { expect post_file(carl, issue, "a0", "x").status() == 201 }
     expect post_file(carl, issue, "a0", "x").text_at("error") == "too_many"
+  })
+}
+
+test "a key has at most 5,000 versions in unsent issues, even when its uploads race" {
+  set_time_limit(5m)
+  with_server(() => {
+    (ann, bob, approved) = (contributor("ann"), contributor("bob"), new_issue())
+    _ = give_score(new_version(ann, approved, "fete", "x"), 80)
+    _ = writer().post("{approved}/approval", "")
+    drafts = List.filled_by(4, _ => new_issue())
+    versions = List.filled_by(4999, i => new_version(ann, drafts[i % 4], "a{i / 64}", "x"))
+
+    expect_conflict(post_file(ann, drafts[0], "map", "x"), "too_many")
+    start([])
+    expect_conflict(post_file(ann, drafts[0], "map", "x"), "too_many")
+    for by in [bob, writer()] { expect post_file(by, drafts[0], "map", "x").status() == 201 }
+
+    expect ann.delete(versions[0]).status() == 204
+    replies = tasks.map_index(8, i => {
+      post_file(ann.with_slow_body(1s), drafts[i % 4], "new{i}", "a slow upload")
+    })
+
+    expect replies.count(it => it.status() == 201) == 1
+    for refusal in replies.filter(it => it.status() != 201) { expect_conflict(refusal, "too_many") }
+
+    expect send_issue(writer(), approved, 50).status() == 200
+    expect post_file(ann, drafts[0], "map", "x").status() == 201
+    expect_conflict(post_file(ann, drafts[0], "map", "x"), "too_many")
   })
 }
 
