@@ -10,6 +10,9 @@ import ./planned { Planned }
 pub const max_assets = 100
 pub const max_versions = 16
 
+// For each key. It's few enough that removing them all in one change works with STET_MEMORY=64M.
+pub const max_unsent_versions = 5000
+
 pub type Title = Text where 1 <= it.char_count() <= 200
 pub type Score = Int where 0 <= it <= 1000
 pub type ByteCount = Int where 0 <= it <= 1 << 40
@@ -85,6 +88,15 @@ pub fn Asset.version(self, id: Str) -> Version {
   error.found(@versions.first_where(version => version.id == id))
 }
 
+// Counts the versions that each uploader has in each issue.
+pub data AssetIndexes { uploads: store.Index<(Text, Text)> }
+
+pub AssetIndexes is store.Indexes<(Text, Text), Asset> {
+  fn add_keys(edit self, key: (Text, Text), asset: Asset) {
+    for version in asset.versions { @uploads.add_amount((version.uploader_id, key.0), 1) }
+  }
+}
+
 // The server library knows a caller's role only as a number, which is its rank.
 pub table Role | rank: Int {
   contributor  | 1
@@ -102,7 +114,8 @@ pub KeyIndexes is store.Indexes<Text, Key> {
 
 pub type State {
   pub issues: store.Table<Text, Issue, store.InMemory, IssueIndexes> = store.Table(),
-  pub assets: store.Table<(Text, Text), Asset> = store.Table(),  // by issue and name
+  // by issue and name
+  pub assets: store.Table<(Text, Text), Asset, store.InMemory, AssetIndexes> = store.Table(),
   // The ids of the sent issues that nobody has confirmed as mailed. They're kept apart so that a
   // sent issue's own row never changes.
   pub unconfirmed: store.Table<Text, ()> = store.Table(),
@@ -164,6 +177,13 @@ pub fn State.assets_of(self, issue_id: Str) -> List<(Text, Asset)> {
 
   @assets.keys_in(:under(issue_id))
     .map(key => (key.1, @assets.get(key) else panic("the key was just listed")))
+}
+
+pub fn State.count_unsent_versions(self, uploader_id: Str) -> Int {
+  ["draft", "approved"].sum(stage => {
+    ids = @issues.all_with_key(it => it.stage, stage).keys()
+    ids.sum(id => @assets.sum_by(it => it.uploads, (uploader_id, id)))
+  })
 }
 
 pub State is saved_state.Stored {
@@ -265,6 +285,16 @@ pub State is saved_state.Stored {
       })
 
       tx.guard_rule("only a writer lets a held asset go", keeps_held)
+
+      // A key that's already over the limit keeps its versions, and may still delete them.
+      within_limit = assets.all_changes(before.assets, (_, earlier, later) => {
+        (later else Asset {}).versions.all(version => {
+          holds(earlier, version)
+            or after.count_unsent_versions(version.uploader_id) <= max_unsent_versions
+        })
+      })
+
+      tx.guard_rule("no upload takes a key past its limit", within_limit)
     }
 
     // This never runs, since it would take solving the issue again.

@@ -50,6 +50,10 @@ fn broken_rule(
   var before = State {}
   before.set_stage(stage)
   before.assets.put(("1", "map"), map)
+  rule_broken_in(before, by, make_edit)
+}
+
+fn rule_broken_in(before: State, by: Role, make_edit: fn(edit State)) -> Text? {
   var after = copy before, tx = saved_state.fake_tx("wendy", Moment.epoch(), by.rank)
   make_edit(edit after)
   saved_state.run_rules(before, after, edit tx)
@@ -181,4 +185,49 @@ test "only a writer changes a text" {
     each(Role.contributor, Role.sender),
     state => state.issues.put("1", changed),
   ) == "only a writer changes a text"
+}
+
+// Gives an issue this many more unscored versions, 16 to an asset.
+fn State.add_uploads(edit self, id: Str, uploader_id: Str, count: Int) {
+  sample = Version { ..version("sample", none), uploader_id }
+  for i in 0..count by 16 {
+    var asset = @assets.get((id, "a{i}")) else Asset {}
+    for n in i..min(i + 16, count) {
+      asset.versions.push(Version { ..sample, id: "{uploader_id}{n}" })
+    }
+
+    @assets.put((id, "a{i}"), asset)
+  }
+}
+
+type StageNumber = Int where 0 <= it <= 2
+data Share { stage: StageNumber, carls: u8, others: u8 }
+type Shares = List<Share> where it.size <= 5
+
+test "no upload takes a key past its limit, however its versions are spread" (shares: Shares) {
+  var before = State {}, unsent = 0
+  for i, share in shares {
+    before.issues.put("other {i}", issue_at([Stage.draft, approved(), sent()][share.stage]))
+    before.add_uploads("other {i}", "carl", share.carls)
+    before.add_uploads("other {i}", "cleo", share.others)
+    if share.stage != 2 { unsent += share.carls }
+  }
+
+  before.set_stage(:draft)
+  before.add_uploads("1", "carl", 4999 - unsent)
+  one: List<Version> = [version("first", none)]
+  two = one + [version("second", none)]
+  expect rule_broken_in(before, :contributor, state => state.set_map(one)) is none
+  expect rule_broken_in(before, :contributor, state => state.set_map(two))
+    == "no upload takes a key past its limit"
+  expect rule_broken_in(before, :writer, state => state.set_map(two)) is none
+}
+
+test "a key that's already over its limit may still delete a version" {
+  var before = State {}
+  before.set_stage(:draft)
+  before.add_uploads("1", "carl", 6000)
+  before.set_map([version("first", none), version("second", none)])
+  expect rule_broken_in(before, :contributor, state => state.set_map([version("second", none)]))
+    is none
 }
