@@ -26,6 +26,7 @@ None.
 12. An issue is never sent with a file that was lost or damaged before `send` was called, or with a
     `has_text` other than its sender stated.
 13. A removal counts each of the key's versions exactly once, as removed or as kept.
+14. No upload takes a key past 5,000 versions in unsent issues.
 
 ## Other rules
 - A link scores 0. Only attached versions count toward the total.
@@ -65,7 +66,8 @@ None.
 - Contributors can see every issue's assets and scores.
 - A key lasts until it's revoked, even if the writer who made it has left.
 - Removing a key's uploads doesn't stop one that's still arriving. Revoking the key does.
-- A removal of a key's uploads has no limit on its size or time. Other writes wait while it runs.
+- A removal of a key's uploads has to fit in memory, as README.md says. It has no time limit, and other
+  writes wait while it runs.
 - A revoked key isn't kept, so any id of 32 hex digits counts as a key's when uploads are removed,
   unless it's the name of a present writer. No other id removes anything, so neither does the name of
   a writer who has left, unless it has that form.

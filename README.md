@@ -19,6 +19,7 @@ Build it with `stet build`, which writes tmp/main. Then:
 | `DATA_THERE` | Set it to 1 after the first start. Otherwise a mistyped `DATA` starts an empty service, where every link gives 404 |
 | `HOST`, `PORT` | Where it listens, which is 127.0.0.1:8080 by default |
 | `HOSTS` | The host names that it answers to, including the one in `PUBLIC_URL`, or else every link gives 421 |
+| `STET_MEMORY` | The most memory that it may use, such as `256M`. By default that's the container's or the machine's |
 | `STET_BEHIND_PROXY` | Set it to `https` behind a TLS proxy, so that a busy server can tell readers apart |
 
 It also listens on a free port of 127.0.0.1, from which it reads stored files for a mail or a `send`.
@@ -84,6 +85,22 @@ to `sent`, and only a draft can be edited. Below, `â€¦` is `/issues/:id`, and `â
 An error has an `error` code and a `message`. A plan is refused with 409 `too_large`, whose message
 gives the limit that would be enough, or 409 `unscored`, whose `field` names the asset. To retry a
 write safely, send an `Idempotency-Key` header.
+
+## How much a key may upload
+A key may have 5,000 versions in issues that aren't sent, and one more gives 409 `too_many`. A key
+that's already over that keeps its versions. Writers have no such limit.
+
+A removal is one change, so it has to fit in memory. Otherwise it gives 500, 503 or 507, and has to be
+repeated with a higher `STET_MEMORY`. It can have over 5,000 versions if the key was already over the
+limit, or has unused versions in sent issues, which a `cleanup` of each takes away in smaller steps.
+These were measured with the longest names and types, and no other data:
+
+| Versions removed | Enough, with 16 in each asset | Enough, with one in each asset |
+|-|-|-|
+| 5,000 | 64M | 64M |
+| 25,600 | 128M | 192M |
+| 67,200 | 256M | 384M |
+| 150,000 | 640M | 768M |
 
 ## Sending an issue
 The sending program finds an issue in the outbox's `issues`, builds and measures its own part, and

@@ -3,11 +3,14 @@ import error
 import json { Json }
 import server/attachments
 import server/http { Created, Reply, Request, Response }
+import server/saved_state { Tx }
 import server/verbs { Verbs }
 import ./access { Contributor, Writer }
 import ./names { MediaType, Name }
 import ./plan { Manifest }
-import ./state { Asset, database, max_assets, max_versions, Score, State, Version }
+import ./state {
+  Asset, database, max_assets, max_unsent_versions, max_versions, Role, Score, State, Version,
+}
 
 const max_file_bytes = 256 << 20
 
@@ -73,8 +76,8 @@ fn upload(
     max_file_bytes,
     edit out,
     database,
-    (state, _) => {
-      check_can_add(state, id, asset_name)
+    (state, tx) => {
+      check_can_add(state, tx, id, asset_name)
       id  // The quota is the issue's, so files that are kept forever never block a contributor.
     },
     (state, tx, file) => {
@@ -118,7 +121,7 @@ fn media_type_of(request: Request) -> MediaType {
   fail error.new(415, "send the file itself, with its own content type", code: "bad_type")
 }
 
-fn check_can_add(state: State, id: Str, name: Str) {
+fn check_can_add(state: State, tx: Tx, id: Str, name: Str) {
   _ = state.draft(id)
   if state.assets.get((id, name)) is some(asset) {
     if asset.versions.size >= max_versions {
@@ -126,6 +129,11 @@ fn check_can_add(state: State, id: Str, name: Str) {
     }
   } else if state.assets.count_under(id) >= max_assets {
     fail error.conflict("an issue has at most {max_assets} assets", code: "too_many")
+  }
+
+  if tx.role != Role.writer.rank
+      and state.count_unsent_versions(tx.user_id) >= max_unsent_versions {
+    fail error.conflict("a key has at most {max_unsent_versions} unsent versions", code: "too_many")
   }
 }
 

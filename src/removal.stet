@@ -12,10 +12,10 @@ part proofs/removal
 
 // A removal can't be split, and nothing limits how many issues it changes. A `time_limit` lets it
 // go past a change's usual second of CPU time, and main.stet lifts the limit on a change's size.
-const any_size = http.Options { time_limit: forever, memory: system.no_limit }
+const one_large_change = http.Options { time_limit: forever, memory: system.no_limit }
 
 pub fn add_routes(edit router: http.Router<Text>) {
-  router.with(any_size, group => group.write("DELETE /keys/:id/uploads", remove))
+  router.with(one_large_change, group => group.write("DELETE /keys/:id/uploads", remove))
 }
 
 data Removal is Json {
