@@ -12,6 +12,13 @@ with scenarios
 
 fn once(client: TestClient, key: Str) -> TestClient { client.with_header("idempotency-key", key) }
 
+// The simulated network gives 40001 to the first listener that asks for any free port.
+test "the service starts even on the port that its second server would be given" {
+  scene.with_server_at(40_001, () => {
+    expect anonymous().with_port(40_001).get("/healthz").status() == 200
+  })
+}
+
 test "whatever fails, an acknowledged upload is kept and a retry doesn't add it twice" {
   with_server(() => {
     issue = new_issue()

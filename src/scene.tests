@@ -10,6 +10,13 @@ const settings: [Str] = ["WRITER_TOKENS=wendy:{writer_token}", "PUBLIC_URL={publ
 
 pub fn with_server(scene: fn()) { scenarios.run(main.main, settings: settings, scene) }
 
+pub fn with_server_at(port: Int, scene: fn()) {
+  scenarios.run(main.main, autostart: false, settings: settings, () => {
+    scenarios.start(["PORT={port}"])
+    scene()
+  })
+}
+
 // The real limit on an issue's files is too large for a simulated disk. slow/full_issue.py fills
 // it.
 pub fn with_small_issues(max_issue_bytes: Size, scene: fn()) {
