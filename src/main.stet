@@ -57,6 +57,7 @@ pub fn serve(max_issue_bytes: Size) {
   with saved_state.Store = database.open(store_options),
       settings.Given = settings.give(public_url),
       settings.Given = settings.give(access.WriterNames { names: writers.names() }) {
+    config.reserve_port(host, port)  // Otherwise the second server could be given it as a free one.
     stored_files.with_reader(reader => with settings.Given = settings.give(reader) {
       cores.each(config.core_count(port), _ => {
         http.serve(
