@@ -19,16 +19,20 @@ def approve_issue(token, assets, versions):
     return call("POST", f"{issue}/approval")["id"]
 
 
+def send_largest_issue(token):
+    id = approve_issue(token, 100, 16)
+    call("POST", f"/issues/{id}/send", {"own_bytes": 0})
+    return id
+
+
 def check_removal(approved_issues, sent_issues):
     """Each issue has the longest text, and each sent one has the most assets and versions."""
     server = start()
     try:
         key = call("POST", "/keys", {"name": "ann", "role": "contributor"})
         approved = [approve_issue(key["token"], 1, 1) for _ in range(approved_issues)]
-        with ThreadPoolExecutor(8) as pool:
-            sent = list(pool.map(lambda _: approve_issue(key["token"], 100, 16), range(sent_issues)))
-        for id in sent:
-            call("POST", f"/issues/{id}/send", {"own_bytes": 0})
+        with ThreadPoolExecutor(3) as pool:  # A fourth would take the key past its limit.
+            sent = list(pool.map(lambda _: send_largest_issue(key["token"]), range(sent_issues)))
 
         versions = approved_issues + sent_issues * 100 * 15
         expected = {"versions_removed": versions, "bytes_freed": 10 * versions, "reopened": approved}
