@@ -184,8 +184,9 @@ The proofs cover every input on which the code returns, and trust the server lib
 These are about each change, so they don't vouch for rows that an older release saved.
 
 **Proved of the functions behind the replies:**
-- An approved issue passes `send`'s check of its size just when `own_bytes` and the rest of its mail
-  together fit its limit. The `room_bytes` that's worked out for an issue is the most that passes.
+- An issue passes `send`'s check of its form just when it's approved, any stated `has_text` is so of it,
+  and `own_bytes` and the rest of its mail together fit its limit. The `room_bytes` that's worked out
+  for an issue is the most that passes. The check of its files is only tested.
 - The outbox's `issues` has only approved issues, so never a sent one. Its `unconfirmed` has just the
   ids that are recorded as unconfirmed. The `has_text` that's worked out for an issue is true just if
   it has one.
@@ -204,12 +205,15 @@ These are about each change, so they don't vouch for rows that an older release 
   asset goes only if it has no versions left.
 - An approved issue becomes a draft if it loses a version, and otherwise stays approved. Nothing else
   about any issue changes, including its text, and nor does any key.
+- It counts each of the key's versions once: as kept if it's still there, and otherwise as removed.
+  `kept_in` has just the issues that still have one, each once, in the order of their ids.
 - Together with what's proved of every route, that means an issue is never sent with a version that
   was removed.
 
 **Checked on every change, and not proved:** a version arrives with no score, its file is never
 replaced, and only a writer changes a text, scores, marks, approves, or deletes an asset that's marked
-or was left empty.
+or was left empty. No upload takes a key past 5,000 versions in unsent issues. Counting those is only
+tested.
 
 **Checked on every download, and not proved:** a mail has exactly `message_bytes` less `reserved_bytes`
 bytes, or else it's broken off.
@@ -217,8 +221,10 @@ bytes, or else it's broken off.
 **Only tested:**
 - That the routes save what was asked for, accept what's valid, preview the current plan, and send
   what those functions return, with the right files.
-- That `send` makes its check, with the size that it was given, and that a refusal gives the mail's
-  size. Nothing can check that `own_bytes` is true.
+- That `send` makes its check, with the size and `has_text` that it was given, the order of its
+  refusals, and that `too_large` gives the mail's size. Nothing can check that `own_bytes` is true.
+- That `send` refuses just the issues with a lost, cut, changed or swapped file, and that other writes
+  go on while it reads.
 - That an issue stays unconfirmed until `POST …/mailed`, through crashes and power losses, and what
   `mailed` shows. That the outbox has every approved issue, and the order of its lists.
 - That data from before confirmations opens, with its sent issues counted as mailed, and that data
@@ -227,10 +233,11 @@ bytes, or else it's broken off.
   back, with no other header or part.
 - That `GET …/mail` joins the manifest's parts, and gives a sent issue the same bytes after cleanups,
   restarts and a new `PUBLIC_URL`.
-- That only the service can use its second port.
+- That only the service can use its second port, and that it starts just when `PORT` is free.
 - That a mail that has begun goes on after a SIGTERM. It has about 8 seconds, and is then cut off.
-- That a removal's reply has the right totals and ids, that a writer's name removes nothing, which
-  emptied assets are held, and that the files are freed. That it's whole or not at all through crashes.
+- That a removal's reply has the right `bytes_freed` and `reopened`, that its ids are oldest first, that
+  a writer's name removes nothing, which emptied assets are held, and that the files are freed. That
+  it's whole or not at all through crashes, and that 5,000 versions can be removed at 64M.
 - That a version's hash, size and type are those of its upload.
 - That the manifest builds a valid mail, including the wording of `links_head` and `closing`.
 - That a link begins with `PUBLIC_URL`, and that its path reaches the download route.
@@ -240,5 +247,6 @@ bytes, or else it's broken off.
 
 `stet prove --thorough` and `stet test --thorough --scripts` run all of this, except that they try the
 limit on an issue's files at a small size. After `stet build`, slow/full_issue.py tries it at 8 GiB,
-and fetches that issue's mail of 11.8 GB. Measured by hand, the service's memory peaked at 33 MB.
-slow/long_removal.py removes 150,000 versions at once, which takes about 4 seconds.
+sends that issue and fetches its mail of 11.8 GB. Measured by hand, the service's memory peaked at 33 MB.
+slow/long_removal.py removes 150,000 versions at once, which takes about 4 seconds, and
+slow/many_restarts.py kills and starts the service 20,000 times.

@@ -1,5 +1,5 @@
 #!/usr/bin/env python3
-"""Checks the second server, from which the service reads a mail's attachments.
+"""Checks the second server, from which the service reads stored files.
 
 It's private to the service, and it lasts through a shutdown until a mail that has begun is whole.
 """
