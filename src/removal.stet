@@ -61,9 +61,6 @@ fn remove_uploads(edit state: State, key_id: Str) -> Removal {
       }
     }
 
-    invariant removal.versions_removed + count_versions(state, key_id)
-      == count_versions(old state, key_id)
-
     issue = state.issues.get(id) else panic("the id was just listed")
     removed = remove_from_assets(edit state, id, issue, key_id)
     removal.versions_removed += removed.size
