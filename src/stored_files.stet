@@ -47,9 +47,9 @@ pub fn Reader.each_chunk(
   }
 }
 
-// Reads the version's file to its end, and says whether it's what was uploaded. The store's own
-// checksums aren't enough, since they pass another upload of the same size. Like `each_chunk`, this
-// belongs inside `http.finish_before_shutdown`.
+// Reads the version's file to its end, and says whether it's what was uploaded. The store has
+// checksums of its own, but doesn't document what they catch, so this compares the SHA-256 too.
+// Like `each_chunk`, it belongs inside `http.finish_before_shutdown`.
 pub fn Reader.is_whole(self, id: Str, name: Str, version: Version) -> Bool {
   var hash = sha256.Sha256()
   @fetch(id, name, version.id, chunk => hash.add(chunk)) catch web.SendResult(outcome) {
