@@ -86,6 +86,9 @@ An error has an `error` code and a `message`. A plan is refused with 409 `too_la
 gives the limit that would be enough, or 409 `unscored`, whose `field` names the asset. To retry a
 write safely, send an `Idempotency-Key` header.
 
+A `send` that's repeated with its `Idempotency-Key` gets the first reply, even once the issue is
+confirmed. So that reply doesn't show that the issue still has to be mailed.
+
 ## How much a key may upload
 A key may have 5,000 versions in issues that aren't sent, and one more gives 409 `too_many`. A key
 that's already over that keeps its versions. Writers have no such limit.
