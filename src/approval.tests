@@ -1,8 +1,9 @@
 import tasks
 import server/scenarios { kill, Reply, start }
 import ./scene {
-  Sample, fete_draft, fete_text, put_text, give_score, link_path, new_issue, post_file,
-  try_every_edit, new_version, require_attachment, sample_issue, send_issue, with_server, writer,
+  expect_refusal, fete_draft, fete_text, give_score, link_path, new_issue, new_version, post_file,
+  put_text, require_attachment, Sample, sample_issue, send_issue, try_every_edit, with_server,
+  writer,
 }
 
 with scenarios
@@ -28,13 +29,12 @@ test "a refusal names the unscored asset, or the limit that would be enough" {
   with_server(() => {
     issue = sample_issue().issue
     menu = new_version(writer(), issue, "menu", "x")
-    unscored = writer().get("{issue}/plan")
-    expect unscored.status() == 409 and unscored.text_at("field") == "menu"
+    expect_refusal(writer().get("{issue}/plan"), 409, "unscored", field: "menu")
 
     _ = writer().delete(menu)
     _ = require_attachment(issue, "handout")
     too_large = writer().get("{issue}/plan")
-    expect too_large.status() == 409 and too_large.text_at("error") == "too_large"
+    expect_refusal(too_large, 409, "too_large")
     enough = too_large.text_at("message").words().filter_map(it => it.to_int())[0]
     _ = writer().patch(issue, "\{\"limit_bytes\":{enough}}")
     expect writer().get("{issue}/plan").int_at("message_bytes") == enough
@@ -47,7 +47,7 @@ test "an approved issue can't be edited until it's reopened" {
     previewed = writer().get("{issue}/plan").body
     expect writer().post("{issue}/approval", "").body == previewed
     expect writer().get(issue).text_at("stage") == "approved"
-    for refused in try_every_edit(issue, handout) { expect refused.text_at("error") == "not_draft" }
+    for refused in try_every_edit(issue, handout) { expect_refusal(refused, 409, "not_draft") }
     expect writer().get("{issue}/plan").body == previewed
 
     expect writer().delete("{issue}/approval").status() == 204
@@ -59,7 +59,7 @@ test "an issue that doesn't fit can't be approved" {
   with_server(() => {
     issue = sample_issue().issue
     _ = require_attachment(issue, "handout")
-    expect writer().post("{issue}/approval", "").text_at("error") == "too_large"
+    expect_refusal(writer().post("{issue}/approval", ""), 409, "too_large")
     expect writer().get(issue).text_at("stage") == "draft"
   })
 }
@@ -103,9 +103,10 @@ test "an approval that races a new score, a text or a deletion never saves a sta
     })) else panic("there are two replies")
 
     if edited.status() >= 300 {
-      expect edited.text_at("error") == "not_draft" and approval.body == earlier_plan
+      expect_refusal(edited, 409, "not_draft")
+      expect approval.body == earlier_plan
     } else if approval.status() != 200 {
-      expect approval.status() == 409 and approval.text_at("error") == "changed"
+      expect_refusal(approval, 409, "changed")
       expect writer().get(sample.issue).text_at("stage") == "draft"
     } else {
       _ = writer().delete("{sample.issue}/approval")
@@ -196,7 +197,7 @@ test "a picture is attached only if it fits beside the text" {
 
     _ = require_attachment(issue, "fete")
     refusal = writer().get("{issue}/plan")
-    expect refusal.status() == 409 and refusal.text_at("error") == "too_large"
+    expect_refusal(refusal, 409, "too_large")
     expect refusal.text_at("message").words().has("8780")
     _ = writer().delete("{issue}/text")
     expect writer().get("{issue}/plan").int_at("message_bytes") == 8495

@@ -1,8 +1,9 @@
 import tasks
 import server/scenarios { anonymous, count_files_containing, power_loss, start, wait }
 import ./scene {
-  contributor, expect_conflict, link_path, sample_issue, give_score, new_issue, new_version,
-  post_file, require_attachment, send_issue, with_server, with_small_issues, writer,
+  contributor, expect_refusal, give_score, link_path, new_issue, new_version, post_file,
+  require_attachment, sample_issue, send_issue, with_new_key, with_server, with_small_issues,
+  writer,
 }
 
 with scenarios
@@ -68,9 +69,9 @@ test "an issue has at most 100 assets, of 16 versions each" {
   with_server(() => {
     (carl, issue) = (contributor(), new_issue())
     for i in 0..100 { expect post_file(carl, issue, "a{i}", "x").status() == 201 }
-    expect post_file(carl, issue, "another", "x").text_at("error") == "too_many"
+    expect_refusal(post_file(carl, issue, "another", "x"), 409, "too_many")
     for _ in 1..16 { expect post_file(carl, issue, "a0", "x").status() == 201 }
-    expect post_file(carl, issue, "a0", "x").text_at("error") == "too_many"
+    expect_refusal(post_file(carl, issue, "a0", "x"), 409, "too_many")
   })
 }
 
@@ -83,9 +84,9 @@ test "a key has at most 5,000 versions in unsent issues, even when its uploads r
     drafts = List.filled_by(4, _ => new_issue())
     versions = List.filled_by(4999, i => new_version(ann, drafts[i % 4], "a{i / 64}", "x"))
 
-    expect_conflict(post_file(ann, drafts[0], "map", "x"), "too_many")
+    expect_refusal(post_file(ann, drafts[0], "map", "x"), 409, "too_many")
     start([])
-    expect_conflict(post_file(ann, drafts[0], "map", "x"), "too_many")
+    expect_refusal(post_file(ann, drafts[0], "map", "x"), 409, "too_many")
     for by in [bob, writer()] { expect post_file(by, drafts[0], "map", "x").status() == 201 }
 
     expect ann.delete(versions[0]).status() == 204
@@ -94,11 +95,13 @@ test "a key has at most 5,000 versions in unsent issues, even when its uploads r
     })
 
     expect replies.count(it => it.status() == 201) == 1
-    for refusal in replies.filter(it => it.status() != 201) { expect_conflict(refusal, "too_many") }
+    for refusal in replies.filter(it => it.status() != 201) {
+      expect_refusal(refusal, 409, "too_many")
+    }
 
-    expect send_issue(writer(), approved, 50).status() == 200
+    expect send_issue(writer(), approved).status() == 200
     expect post_file(ann, drafts[0], "map", "x").status() == 201
-    expect_conflict(post_file(ann, drafts[0], "map", "x"), "too_many")
+    expect_refusal(post_file(ann, drafts[0], "map", "x"), 409, "too_many")
   })
 }
 
@@ -106,8 +109,7 @@ test "an issue's files are limited to the byte, whoever uploads them, until some
   with_small_issues(1000, () => {
     (carl, cleo, issue) = (contributor(), contributor("cleo"), new_issue())
     first = new_version(carl, issue, "map", "x".repeat(600))
-    refused = post_file(cleo, issue, "menu", "y".repeat(401))
-    expect refused.status() == 403 and refused.text_at("error") == "over_quota"
+    expect_refusal(post_file(cleo, issue, "menu", "y".repeat(401)), 403, "over_quota")
     expect carl.get("{issue}/assets").int_at("assets.size") == 1
     expect post_file(cleo, issue, "menu", "y".repeat(400)).status() == 201
     expect post_file(carl, new_issue(), "map", "z".repeat(1000)).status() == 201
@@ -189,8 +191,7 @@ test "an asset that was left empty still holds up its issue after an upload is t
     _ = writer().patch("{issue}/assets/form", `{"must_attach":false}`)
 
     expect carl.delete(new_version(carl, issue, "form", "the wrong file")).status() == 204
-    approval = writer().post("{issue}/approval", "")
-    expect approval.status() == 409 and approval.text_at("field") == "form"
+    expect_refusal(writer().post("{issue}/approval", ""), 409, "unscored", field: "form")
   })
 }
 
@@ -198,7 +199,7 @@ test "a cleanup frees only the versions that a sent issue didn't use" {
   with_server(() => {
     sample = sample_issue()
     _ = writer().post("{sample.issue}/approval", "")
-    expect writer().post("{sample.issue}/cleanup", "").text_at("error") == "not_sent"
+    expect_refusal(writer().post("{sample.issue}/cleanup", ""), 409, "not_sent")
     link = link_path(send_issue(writer(), sample.issue))
 
     expect writer().post("{sample.issue}/cleanup", "").body
@@ -213,7 +214,7 @@ test "a cleanup frees only the versions that a sent issue didn't use" {
 
 test "a link outlives a draft with the same file, and the key of whoever uploaded it" {
   with_server(() => {
-    (carl, key) = scene.with_new_key("carl", "contributor")
+    (carl, key) = with_new_key("carl", "contributor")
     (issue, draft, contents) = (new_issue(), new_issue(), "a map ".repeat(1000))
     _ = give_score(new_version(carl, issue, "map", contents), 1)
     _ = new_version(carl, draft, "map", contents)

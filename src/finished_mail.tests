@@ -2,15 +2,12 @@ import tasks
 import extra/mime
 import server/scenarios { anonymous, day, power_loss, Reply, start, wait }
 import ./scene {
-  contributor, fete_draft, fete_picture, fete_text, give_score, link_path, mailer, new_issue,
-  new_version, put_text, require_attachment, Sample, sample_issue, send_issue, with_server, writer,
+  contributor, expect_refusal, fete_draft, fete_picture, fete_text, give_score, link_path, mailer,
+  new_issue, new_version, put_text, require_attachment, Sample, sample_issue, send_issue,
+  with_server, writer,
 }
 
 with scenarios
-
-fn expect_refusal(reply: Reply, status: Int, code: Str) {
-  expect reply.status() == status and reply.text_at("error") == code
-}
 
 test "the sender gets the mail that the writer saw, from when it's sent and ever after" {
   with_server(() => {

@@ -5,8 +5,9 @@ import server/scenarios {
   anonymous, kill, read_file_bytes, remove_file, Reply, server_log, start, write_file,
 }
 import ./scene {
-  expect_conflict, fete_picture, give_score, link_path, mailer, map_picture, new_version,
-  send_issue, send_stating, week_draft, week_issue, with_server, writer,
+  expect_refusal, fete_issue, fete_picture, fete_text, give_score, link_path, mailer, map_picture,
+  new_issue, new_version, require_attachment, send_issue, week_draft, week_issue, with_server,
+  writer,
 }
 
 with scenarios
@@ -46,11 +47,6 @@ fn while_stopped(harm: fn()) {
   start([])
 }
 
-fn expect_unreadable(reply: Reply, asset: Str) {
-  expect_conflict(reply, "unreadable")
-  expect reply.text_at("field") == asset
-}
-
 test "an issue whose linked file is lost stays approved, and goes once that's uploaded again" {
   with_server(() => {
     (issue, sender) = (week_issue(), mailer())
@@ -58,7 +54,7 @@ test "an issue whose linked file is lost stays approved, and goes once that's up
     expect outbox.int_at("issues.size") == 1 and outbox.int_at("unconfirmed.size") == 0
     while_stopped(() => stored_file(map_picture()).lose())
 
-    expect_unreadable(send_issue(sender, issue, 50), "map")
+    expect_refusal(send_issue(sender, issue), 409, "unreadable", field: "map")
     expect sender.get("/outbox").body == outbox.body
     expect anonymous().get(link_path(approved)).status() == 404
 
@@ -66,7 +62,7 @@ test "an issue whose linked file is lost stays approved, and goes once that's up
     _ = writer().delete("{issue}/assets/map/versions/{approved.text_at("links.0.version_id")}")
     _ = give_score(new_version(writer(), issue, "map", map_picture()), 80)
     _ = writer().post("{issue}/approval", "")
-    expect anonymous().get(link_path(send_issue(sender, issue, 50))).body == map_picture()
+    expect anonymous().get(link_path(send_issue(sender, issue))).body == map_picture()
   })
 }
 
@@ -75,7 +71,7 @@ test "an issue isn't sent with an attachment that was cut short" {
     issue = week_issue()
     fete = stored_file(fete_picture())
     while_stopped(() => fete.cut_to(fete.bytes.size / 2))
-    expect_unreadable(send_issue(mailer(), issue, 50), "fete")
+    expect_refusal(send_issue(mailer(), issue), 409, "unreadable", field: "fete")
   })
 }
 
@@ -84,7 +80,7 @@ test "an issue isn't sent with a linked file whose last byte has changed" {
     issue = week_issue()
     map = stored_file(map_picture())
     while_stopped(() => map.flip_bit(map.bytes.size - 1))
-    expect_unreadable(send_issue(mailer(), issue, 50), "map")
+    expect_refusal(send_issue(mailer(), issue), 409, "unreadable", field: "map")
   })
 }
 
@@ -93,12 +89,12 @@ test "lost files are send's last refusal, which ends when they're put back" {
     (issue, sender) = (week_issue(), mailer().with_header("idempotency-key", "k"))
     files = [stored_file(fete_picture()), stored_file(map_picture())]
     while_stopped(() => for file in files { file.lose() })
-    expect_unreadable(send_issue(sender, issue, 50), "fete")
-    expect_conflict(send_issue(sender, issue, 2000), "too_large")
-    expect_conflict(send_stating(sender, issue, "false", 2000), "changed")
+    expect_refusal(send_issue(sender, issue), 409, "unreadable", field: "fete")
+    expect_refusal(send_issue(sender, issue, 2000), 409, "too_large")
+    expect_refusal(send_issue(sender, issue, 2000, has_text: false), 409, "changed")
 
     while_stopped(() => for file in files { file.put_back() })
-    expect send_issue(sender, issue, 50).status() == 200
+    expect send_issue(sender, issue).status() == 200
   })
 }
 
@@ -106,17 +102,17 @@ test "neither an unused version nor a repeat of a send needs its file" {
   with_server(() => {
     (issue, sender) = (week_draft(), mailer())
     _ = new_version(writer(), issue, "fete", "spare ".repeat(50))
-    _ = writer().put("{issue}/text", scene.fete_text)
+    _ = writer().put("{issue}/text", fete_text)
     _ = writer().post("{issue}/approval", "")
     while_stopped(() => stored_file("spare ").lose())
     retrying = sender.with_header("idempotency-key", "k")
-    first = send_issue(retrying, issue, 50)
+    first = send_issue(retrying, issue)
     expect first.status() == 200
 
     while_stopped(() => stored_file(map_picture()).lose())
-    repeat = send_issue(retrying, issue, 50)
+    repeat = send_issue(retrying, issue)
     expect repeat.status() == 200 and repeat.body == first.body
-    expect_conflict(send_issue(sender, issue, 50), "already_sent")
+    expect_refusal(send_issue(sender, issue), 409, "already_sent")
   })
 }
 
@@ -144,14 +140,14 @@ const asset_names: [Str] = ["a9", "a10", "B"]
 
 fn expect_sent_only_if_whole(uploads: Uploads) {
   with_server(() => {
-    (issue, sender) = (scene.new_issue(limit_bytes: 1 << 20), mailer())
+    (issue, sender) = (new_issue(limit_bytes: 1 << 20), mailer())
     for i, upload in uploads {
       (name, repeats) = (asset_names[i], if upload.is_long { 10_000 } else { 1 })
       _ = new_version(writer(), issue, name, "twin {name};".repeat(repeats))
 
       // With a score of 0, a long file is only attached if it's marked.
       _ = give_score(new_version(writer(), issue, name, "used {name};".repeat(repeats)), 0)
-      if upload.is_marked { _ = scene.require_attachment(issue, name) }
+      if upload.is_marked { _ = require_attachment(issue, name) }
     }
 
     approved = writer().post("{issue}/approval", "")
@@ -166,7 +162,7 @@ fn expect_sent_only_if_whole(uploads: Uploads) {
 
     harmed.sort_by(it => it.0[..])
     for (name, file) in harmed {
-      expect_unreadable(send_issue(sender, issue), name)
+      expect_refusal(send_issue(sender, issue), 409, "unreadable", field: name)
       expect writer().get(issue).text_at("stage") == "approved"
       file.put_back()
     }
@@ -190,16 +186,16 @@ test "a file isn't taken for whole because an earlier send found it so" {
     issue = week_issue()
     (fete, map) = (stored_file(fete_picture()), stored_file(map_picture()))
     map.lose()
-    expect_unreadable(send_issue(writer(), issue), "map")
+    expect_refusal(send_issue(writer(), issue), 409, "unreadable", field: "map")
     map.put_back()
     fete.flip_bit(0)
-    expect_unreadable(send_issue(writer(), issue), "fete")
+    expect_refusal(send_issue(writer(), issue), 409, "unreadable", field: "fete")
   })
 }
 
 // Approves an issue of 100 files, so that its send outlasts a few other requests.
 fn long_issue() -> Text {
-  issue = scene.new_issue(limit_bytes: 1 << 20)
+  issue = new_issue(limit_bytes: 1 << 20)
   for i in 0..100 {
     _ = give_score(new_version(writer(), issue, "a{i}", "a page"), 0)
   }
@@ -227,7 +223,7 @@ test "other writes go on while a send reads its files" {
   with_server(() => {
     issue = long_issue()
     reply = send_during(issue, () => {
-      expect send_issue(writer(), scene.fete_issue()).status() == 200
+      expect send_issue(writer(), fete_issue()).status() == 200
       expect writer().get(issue).text_at("stage") == "approved"
     })
 
@@ -246,7 +242,9 @@ test "the files that a send has read don't vouch for a new approval's" {
       if is_approved_again { expect writer().post("{issue}/approval", "").status() == 200 }
     })
 
-    expect_conflict(reply, if is_approved_again { "changed" } else { "not_approved" })
-    if is_approved_again { expect_unreadable(send_issue(writer(), issue), replaced) }
+    expect_refusal(reply, 409, if is_approved_again { "changed" } else { "not_approved" })
+    if is_approved_again {
+      expect_refusal(send_issue(writer(), issue), 409, "unreadable", field: replaced)
+    }
   })
 }

@@ -5,7 +5,7 @@ import server/request_search
 import server/scenarios { anonymous, Reply, TestClient, wait }
 import ./scene {
   contributor, give_score, link_path, mailer, new_issue, new_version, post_file, put_text,
-  sample_issue, send_issue, with_new_key, with_server, writer,
+  sample_issue, send_issue, with_new_key, with_server, with_server_at, writer,
 }
 
 with scenarios
@@ -14,7 +14,7 @@ fn once(client: TestClient, key: Str) -> TestClient { client.with_header("idempo
 
 // The simulated network gives 40001 to the first listener that asks for any free port.
 test "the service starts even on the port that its second server would be given" {
-  scene.with_server_at(40_001, () => {
+  with_server_at(40_001, () => {
     expect anonymous().with_port(40_001).get("/healthz").status() == 200
   })
 }

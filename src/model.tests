@@ -3,8 +3,8 @@
 import json
 import server/scenarios { anonymous, kill, Reply, start, TestClient }
 import ./scene {
-  contributor, give_score, new_issue, new_version, post_file, send_issue, with_new_key, with_server,
-  writer,
+  contributor, expect_refusal, give_score, new_issue, new_version, post_file, send_issue,
+  with_new_key, with_server, writer,
 }
 
 with scenarios
@@ -165,7 +165,7 @@ fn follow(steps: [Step]) {
     expect_taking_back_changes_nothing(model.issue)
     approval = writer().post("{model.issue}/approval", "")
     if not model.can_be_planned() {
-      expect approval.text_at("error") == "unscored"
+      expect_refusal(approval, 409, "unscored")
       return
     }
 

@@ -2,8 +2,8 @@ import json
 import tasks
 import server/scenarios { anonymous, count_files_containing, kill, Reply, start, TestClient, wait }
 import ./scene {
-  fete_text, give_score, link_path, mailer, require_attachment, send_issue, with_new_key,
-  with_server, writer,
+  bearer, expect_refusal, fete_text, give_score, link_path, mailer, require_attachment, send_issue,
+  with_new_key, with_server, writer,
 }
 
 with scenarios
@@ -88,8 +88,7 @@ test "a key's versions go, scored or not, and their files are freed, but the key
   with_team(team => {
     shared = team.shared_draft()
     for bytes in [100, 200] { _ = upload(team.ann, shared.issue, "junk", bytes) }
-    held_up = writer().get("{shared.issue}/plan")
-    expect held_up.status() == 409 and held_up.text_at("error") == "unscored"
+    expect_refusal(writer().get("{shared.issue}/plan"), 409, "unscored")
     for bytes in [5700, 100, 200] { expect count_files_containing(picture(bytes)) == 1 }
 
     removal = team.remove_anns()
@@ -115,9 +114,7 @@ test "a marked asset is held when it loses its last version" {
     expect team.remove_anns().body == reply_of(1, 1000)
     expect writer().get("{issue}/assets").body
       == `{"assets":[{"name":"map","must_attach":true,"versions":[]}]}`
-    plan = writer().get("{issue}/plan")
-    expect plan.status() == 409 and plan.text_at("error") == "unscored"
-    expect plan.text_at("field") == "map"
+    expect_refusal(writer().get("{issue}/plan"), 409, "unscored", field: "map")
   })
 }
 
@@ -134,8 +131,7 @@ test "only the approved issues that lose a version are reopened, oldest first" {
     sender = mailer()
     for issue in [first, third] {
       expect writer().get(issue).text_at("stage") == "draft"
-      refused = send_issue(sender, issue)
-      expect refused.status() == 409 and refused.text_at("error") == "not_approved"
+      expect_refusal(send_issue(sender, issue), 409, "not_approved")
     }
 
     outbox = sender.get("/outbox")
@@ -200,7 +196,7 @@ test "a removal says how many of the key's versions stay, and in which issues" {
     _ = upload(ann, weeks[0], "fete", 300)
     for issue in reverse weeks {
       _ = approve(issue)
-      expect send_issue(writer(), issue, 50).status() == 200
+      expect send_issue(writer(), issue).status() == 200
     }
 
     _ = upload(ann, new_draft(), "fete", 100)
@@ -209,7 +205,7 @@ test "a removal says how many of the key's versions stay, and in which issues" {
 
     wendys = new_week(writer(), writer())
     _ = approve(wendys)
-    expect send_issue(writer(), wendys, 50).status() == 200
+    expect send_issue(writer(), wendys).status() == 200
     for id in ["wendy", "nobody"] {
       expect writer().delete("/keys/{id}/uploads").body == nothing_removed
     }
@@ -253,7 +249,7 @@ test "a writer's uploads stay if they've left, or if their name looks like a key
     wendys = upload(writer(), issue, "fete", 100)
     kill()
     start(["WRITER_TOKENS={name}:{token}"])
-    successor = scene.bearer("successor", token)
+    successor = bearer("successor", token)
     their_own = upload(successor, issue, "fete", 200)
     for id in ["wendy", name] {
       expect successor.delete("/keys/{id}/uploads").body == nothing_removed
@@ -306,7 +302,7 @@ test "a removal that races a send either reopens the issue, or leaves it what it
       expect writer().get(shared.anns).body == picture(5700)
     } else {
       expect replies[0].body == reply_of(1, 5700, [shared.issue])
-      expect replies[1].text_at("error") == "not_approved"
+      expect_refusal(replies[1], 409, "not_approved")
     }
   })
 }
@@ -323,9 +319,10 @@ test "an approval that races a removal never leaves a removed version to be sent
     expect replies[0].int_at("versions_removed") == 1
     sent = send_issue(writer(), shared.issue)
     if replies[1].status() != 200 {
-      expect replies[1].text_at("error") == "changed" and sent.text_at("error") == "not_approved"
+      expect_refusal(replies[1], 409, "changed")
+      expect_refusal(sent, 409, "not_approved")
     } else if replies[0].int_at("reopened.size") == 1 {
-      expect sent.text_at("error") == "not_approved"
+      expect_refusal(sent, 409, "not_approved")
     } else {
       expect sent.int_at("total_score") == 40
     }

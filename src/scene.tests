@@ -136,18 +136,23 @@ pub fn put_text(issue: Str, subject: Str, plain: Str, html: Str? = none) -> Repl
   writer().put("{issue}/text", form.finish())
 }
 
-// By default, the sender's own part just fills the reserve of a `new_issue`.
-pub fn send_issue(by: TestClient, issue: Str, own_bytes: Int = 100) -> Reply {
-  by.post("{issue}/send", json.object().put("own_bytes", own_bytes).finish())
+// By default, the sender's own part just fills the reserve of a `new_issue`, and the request has no
+// `has_text`.
+pub fn send_issue(
+  by: TestClient,
+  issue: Str,
+  own_bytes: Int = 100,
+  has_text: Bool? = none,
+) -> Reply {
+  var form = json.object().put("own_bytes", own_bytes)
+  if has_text is some(stated) { form = form.put("has_text", stated) }
+  by.post("{issue}/send", form.finish())
 }
 
-// `has_text` is any JSON.
-pub fn send_stating(by: TestClient, issue: Str, has_text: Str, own_bytes: Int = 50) -> Reply {
-  by.post("{issue}/send", "\{\"own_bytes\":{own_bytes},\"has_text\":{has_text}}")
-}
-
-pub fn expect_conflict(reply: Reply, code: Str) {
-  expect reply.status() == 409 and reply.text_at("error") == code
+// The error's `field` is only checked if one is given.
+pub fn expect_refusal(reply: Reply, status: Int, code: Str, field: Str? = none) {
+  expect reply.status() == status and reply.text_at("error") == code
+  if field is some(name) { expect reply.text_at("field") == name }
 }
 
 // Sends each request that would change a sample issue if it were a draft.

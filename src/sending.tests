@@ -3,9 +3,9 @@ import tasks
 import server/scenarios { anonymous, kill, power_loss, Reply, start }
 import ./mail
 import ./scene {
-  contributor, fete_draft, fete_text, fete_issue, fete_picture, give_score, new_version, link_path,
-  send_issue, mailer, new_issue, Sample, sample_issue, try_every_edit, with_server, writer,
-  expect_conflict, send_stating, week_draft, week_issue,
+  contributor, expect_refusal, fete_draft, fete_issue, fete_picture, fete_text, give_score,
+  link_path, mailer, new_issue, new_version, Sample, sample_issue, send_issue, try_every_edit,
+  week_draft, week_issue, with_server, writer,
 }
 
 with scenarios
@@ -14,7 +14,7 @@ test "the sender gets nothing until an issue is approved and marked as sent" {
   with_server(() => {
     (issue, sender) = (sample_issue().issue, mailer())
     expect sender.get("/outbox").int_at("issues.size") == 0
-    expect send_issue(sender, issue).text_at("error") == "not_approved"
+    expect_refusal(send_issue(sender, issue), 409, "not_approved")
 
     approved = writer().post("{issue}/approval", "")
     file = "{issue}/files/{approved.text_at("attachments.0.version_id")}"
@@ -65,8 +65,8 @@ test "a sent issue can't be edited, reopened or deleted" {
     Sample { issue, handout, .. } = sample_issue()
     _ = writer().post("{issue}/approval", "")
     sent = send_issue(writer(), issue)
-    expect writer().delete("{issue}/approval").text_at("error") == "already_sent"
-    for refused in try_every_edit(issue, handout) { expect refused.text_at("error") == "not_draft" }
+    expect_refusal(writer().delete("{issue}/approval"), 409, "already_sent")
+    for refused in try_every_edit(issue, handout) { expect_refusal(refused, 409, "not_draft") }
     expect writer().get("{issue}/manifest").body == sent.body
   })
 }
@@ -86,7 +86,7 @@ test "when two senders and a writer who reopens race, only one of them succeeds"
 }
 
 fn expect_too_large(refusal: Reply, mail_bytes: Int) {
-  expect refusal.status() == 409 and refusal.text_at("error") == "too_large"
+  expect_refusal(refusal, 409, "too_large")
   expect refusal.text_at("message").words().filter_map(it => it.to_int()) == [mail_bytes]
 }
 
@@ -99,7 +99,7 @@ test "a mail that would outgrow its limit is refused, and goes once the writer m
     _ = writer().patch(issue, `{"reserved_bytes":3000}`)
     approved = writer().post("{issue}/approval", "")
     expect approved.int_at("attachments.size") == 0
-    expect send_issue(sender, issue, 10_000).text_at("error") == "too_large"
+    expect_refusal(send_issue(sender, issue, 10_000), 409, "too_large")
     expect anonymous().get(link_path(approved)).status() == 404
 
     expect send_issue(sender, issue, 3000).status() == 200
@@ -225,8 +225,7 @@ test "a draft or a sent issue is refused for its stage, and not for its size" {
     (draft, sent) = (new_issue(), fete_issue())
     _ = send_issue(writer(), sent)
     for (issue, code) in [(draft, "not_approved"), (sent, "already_sent")] {
-      refusal = send_issue(mailer(), issue, 999_999)
-      expect refusal.status() == 409 and refusal.text_at("error") == code
+      expect_refusal(send_issue(mailer(), issue, 999_999), 409, code)
     }
   })
 }
@@ -258,19 +257,19 @@ test "a sender that saw no text is refused once one has been approved" {
     (issue, sender) = (week_draft(), mailer())
     _ = writer().post("{issue}/approval", "")
     expect sender.get("/outbox").json_at("issues.0.has_text") == "false"
-    expect_conflict(send_stating(sender, issue, "true"), "changed")
+    expect_refusal(send_issue(sender, issue, has_text: true), 409, "changed")
 
     _ = writer().delete("{issue}/approval")
     _ = writer().put("{issue}/text", fete_text)
     _ = writer().post("{issue}/approval", "")
-    expect_conflict(send_stating(sender, issue, "false"), "changed")
-    expect send_stating(sender, issue, `"yes"`).status() == 400
+    expect_refusal(send_issue(sender, issue, has_text: false), 409, "changed")
+    expect sender.post("{issue}/send", `{"own_bytes":50,"has_text":"yes"}`).status() == 400
     expect in_outbox("issues") == [issue] and in_outbox("unconfirmed").is_empty()
 
-    expect send_stating(sender, issue, "true").status() == 200
-    expect_conflict(send_stating(sender, issue, "false"), "already_sent")
-    expect send_issue(sender, week_issue(), 50).status() == 200
-    expect send_stating(sender, week_issue(), "null").status() == 200
+    expect send_issue(sender, issue, has_text: true).status() == 200
+    expect_refusal(send_issue(sender, issue, has_text: false), 409, "already_sent")
+    expect send_issue(sender, week_issue()).status() == 200
+    expect sender.post("{week_issue()}/send", `{"own_bytes":50,"has_text":null}`).status() == 200
   })
 }
 
@@ -281,7 +280,7 @@ test "a send that races a text's arrival or deletion only succeeds if its sender
     if had_text { _ = writer().put("{issue}/text", fete_text) }
     _ = writer().post("{issue}/approval", "")
     replies = simulate(only: [], () => tasks.map_index(2, i => {
-      if i == 0 { return send_stating(sender, issue, "{stated}") }
+      if i == 0 { return send_issue(sender, issue, has_text: stated) }
       _ = writer().delete("{issue}/approval")
       _ = if had_text {
         writer().delete("{issue}/text")
@@ -296,11 +295,11 @@ test "a send that races a text's arrival or deletion only succeeds if its sender
     sent = if replies[0].status() == 200 {
       replies[0]
     } else {
-      send_stating(sender, issue, "{stated}")
+      send_issue(sender, issue, has_text: stated)
     }
 
     was_right = stated == (writer().get("{issue}/text").status() == 200)
-    if was_right { expect sent.status() == 200 } else { expect_conflict(sent, "changed") }
+    if was_right { expect sent.status() == 200 } else { expect_refusal(sent, 409, "changed") }
     expect writer().get(issue).text_at("stage") == if was_right { "sent" } else { "approved" }
   })
 }
@@ -346,8 +345,7 @@ test "only a sent issue can be confirmed, and only by a sender or a writer" {
   with_server(() => {
     sender = mailer()
     for issue in [new_issue(), fete_issue()] {
-      refusal = sender.post("{issue}/mailed", "")
-      expect refusal.status() == 409 and refusal.text_at("error") == "not_sent"
+      expect_refusal(sender.post("{issue}/mailed", ""), 409, "not_sent")
       expect not writer().get(issue).contains("mailed")
     }
 
@@ -369,9 +367,9 @@ test "confirmed or not, an issue is sent for good, and keeps its files through a
     sent = send_issue(writer(), issue)
     if is_confirmed { _ = writer().post("{issue}/mailed", "") }
 
-    expect send_issue(writer(), issue).text_at("error") == "already_sent"
-    expect writer().delete("{issue}/approval").text_at("error") == "already_sent"
-    for refused in try_every_edit(issue, handout) { expect refused.text_at("error") == "not_draft" }
+    expect_refusal(send_issue(writer(), issue), 409, "already_sent")
+    expect_refusal(writer().delete("{issue}/approval"), 409, "already_sent")
+    for refused in try_every_edit(issue, handout) { expect_refusal(refused, 409, "not_draft") }
     expect writer().post("{issue}/cleanup", "").int_at("versions_removed") == 1
 
     expect writer().get("{issue}/manifest").body == sent.body

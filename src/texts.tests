@@ -1,6 +1,7 @@
 import server/scenarios { power_loss, start }
 import ./scene {
-  contributor, fete_draft, fete_text, mailer, new_issue, put_text, send_issue, with_server, writer,
+  contributor, expect_refusal, fete_draft, fete_text, mailer, new_issue, put_text, send_issue,
+  with_server, writer,
 }
 
 with scenarios
@@ -27,7 +28,7 @@ test "there's no text before one is set, or once it or its draft is deleted" {
     issue = new_issue()
     for _ in 0..2 {
       for refusal in [writer().get("{issue}/text"), writer().delete("{issue}/text")] {
-        expect refusal.status() == 404 and refusal.text_at("error") == "no_text"
+        expect_refusal(refusal, 404, "no_text")
       }
 
       _ = writer().put("{issue}/text", fete_text)
@@ -96,7 +97,7 @@ test "a text is fixed once it's approved, and outlasts a reopening and other edi
     _ = writer().post("{issue}/approval", "")
     if is_sent { _ = send_issue(writer(), issue) }
     for refusal in [put_text(issue, "Hi", "Hi"), writer().delete("{issue}/text")] {
-      expect refusal.status() == 409 and refusal.text_at("error") == "not_draft"
+      expect_refusal(refusal, 409, "not_draft")
     }
 
     expect writer().get("{issue}/text").body == shown_fete_text
