@@ -1,9 +1,9 @@
 import tasks
 import server/scenarios { kill, Reply, start }
 import ./scene {
-  expect_refusal, fete_draft, fete_text, give_score, link_path, new_issue, new_version, post_file,
-  put_text, require_attachment, Sample, sample_issue, send_issue, try_every_edit, with_server,
-  writer,
+  approve_issue, expect_refusal, fete_draft, fete_text, give_score, link_path, new_issue,
+  new_version, post_file, put_text, require_attachment, Sample, sample_issue, send_issue,
+  try_every_edit, try_to_approve, with_server, writer,
 }
 
 with scenarios
@@ -45,7 +45,7 @@ test "an approved issue can't be edited until it's reopened" {
   with_server(() => {
     Sample { issue, handout, .. } = sample_issue()
     previewed = writer().get("{issue}/plan").body
-    expect writer().post("{issue}/approval", "").body == previewed
+    expect approve_issue(issue).body == previewed
     expect writer().get(issue).text_at("stage") == "approved"
     for refused in try_every_edit(issue, handout) { expect_refusal(refused, 409, "not_draft") }
     expect writer().get("{issue}/plan").body == previewed
@@ -59,7 +59,7 @@ test "an issue that doesn't fit can't be approved" {
   with_server(() => {
     issue = sample_issue().issue
     _ = require_attachment(issue, "handout")
-    expect_refusal(writer().post("{issue}/approval", ""), 409, "too_large")
+    expect_refusal(try_to_approve(issue), 409, "too_large")
     expect writer().get(issue).text_at("stage") == "draft"
   })
 }
@@ -69,7 +69,7 @@ test "an edit that races an approval is either refused or counted" {
     issue = sample_issue().issue
     edit_number = each(0..3)
     statuses = simulate(only: [], () => tasks.map_index(2, i => match (i, edit_number) {
-      (0, _) => writer().post("{issue}/approval", "").status()
+      (0, _) => try_to_approve(issue).status()
       (_, 0) => post_file(writer(), issue, "late", "x").status()
       (_, 1) => require_attachment(issue, "handout").status()
       else => writer().patch(issue, `{"limit_bytes":200}`).status()
@@ -99,7 +99,7 @@ test "an approval that races a new score, a text or a deletion never saves a sta
     (sample, change) = (sample_issue(), each(Edit.all))
     earlier_plan = writer().get("{sample.issue}/plan").body
     [approval, edited] = simulate(only: [], () => tasks.map_index(2, i => {
-      if i == 0 { writer().post("{sample.issue}/approval", "") } else { change.send(sample) }
+      if i == 0 { try_to_approve(sample.issue) } else { change.send(sample) }
     })) else panic("there are two replies")
 
     if edited.status() >= 300 {
@@ -127,8 +127,8 @@ test "an approval that's retried with its key gets the first reply" {
 test "an approved manifest keeps its addresses when PUBLIC_URL changes, until it's reopened" {
   with_server(() => {
     (kept, reopened) = (sample_issue().issue, sample_issue().issue)
-    approved = writer().post("{kept}/approval", "")
-    path = link_path(writer().post("{reopened}/approval", ""))
+    approved = approve_issue(kept)
+    path = link_path(approve_issue(reopened))
     kill()
     start(["PUBLIC_URL=https://moved.example/news"])
 
@@ -151,7 +151,7 @@ test "links and attachments are each in the order of their assets' names" {
       _ = give_score(new_version(writer(), issue, "{name}_big", "x".repeat(5000)), i + 1)
     }
 
-    shown = writer().post("{issue}/approval", "")
+    shown = approve_issue(issue)
     expect asset_names(shown, "attachments") == "C a a10 a9 b"
     expect asset_names(shown, "links") == "C_big a10_big a9_big a_big b_big"
   })

@@ -1,9 +1,9 @@
 import tasks
 import server/scenarios { anonymous, count_files_containing, power_loss, start, wait }
 import ./scene {
-  contributor, expect_refusal, give_score, link_path, new_issue, new_version, post_file,
-  require_attachment, sample_issue, send_issue, with_new_key, with_server, with_small_issues,
-  writer,
+  approve_issue, contributor, expect_refusal, give_score, link_path, new_issue, new_version,
+  post_file, require_attachment, sample_issue, send_issue, try_to_approve, with_new_key,
+  with_server, with_small_issues, writer,
 }
 
 with scenarios
@@ -80,7 +80,7 @@ test "a key has at most 5,000 versions in unsent issues, even when its uploads r
   with_server(() => {
     (ann, bob, approved) = (contributor("ann"), contributor("bob"), new_issue())
     _ = give_score(new_version(ann, approved, "fete", "x"), 80)
-    _ = writer().post("{approved}/approval", "")
+    _ = approve_issue(approved)
     drafts = List.filled_by(4, _ => new_issue())
     versions = List.filled_by(4999, i => new_version(ann, drafts[i % 4], "a{i / 64}", "x"))
 
@@ -191,14 +191,14 @@ test "an asset that was left empty still holds up its issue after an upload is t
     _ = writer().patch("{issue}/assets/form", `{"must_attach":false}`)
 
     expect carl.delete(new_version(carl, issue, "form", "the wrong file")).status() == 204
-    expect_refusal(writer().post("{issue}/approval", ""), 409, "unscored", field: "form")
+    expect_refusal(try_to_approve(issue), 409, "unscored", field: "form")
   })
 }
 
 test "a cleanup frees only the versions that a sent issue didn't use" {
   with_server(() => {
     sample = sample_issue()
-    _ = writer().post("{sample.issue}/approval", "")
+    _ = approve_issue(sample.issue)
     expect_refusal(writer().post("{sample.issue}/cleanup", ""), 409, "not_sent")
     link = link_path(send_issue(writer(), sample.issue))
 
@@ -218,7 +218,7 @@ test "a link outlives a draft with the same file, and the key of whoever uploade
     (issue, draft, contents) = (new_issue(), new_issue(), "a map ".repeat(1000))
     _ = give_score(new_version(carl, issue, "map", contents), 1)
     _ = new_version(carl, draft, "map", contents)
-    _ = writer().post("{issue}/approval", "")
+    _ = approve_issue(issue)
     link = link_path(send_issue(writer(), issue))
 
     expect writer().delete(draft).status() == 204 and writer().delete(key).status() == 204

@@ -2,9 +2,9 @@ import tasks
 import extra/mime
 import server/scenarios { anonymous, day, power_loss, Reply, start, wait }
 import ./scene {
-  contributor, expect_refusal, fete_draft, fete_picture, fete_text, give_score, link_path, mailer,
-  new_issue, new_version, put_text, require_attachment, Sample, sample_issue, send_issue,
-  with_server, writer,
+  approve_issue, contributor, expect_refusal, fete_draft, fete_picture, fete_text, give_score,
+  link_path, mailer, new_issue, new_version, put_text, require_attachment, Sample, sample_issue,
+  send_issue, with_server, writer,
 }
 
 with scenarios
@@ -17,7 +17,7 @@ test "the sender gets the mail that the writer saw, from when it's sent and ever
     expect previewed.header("content-type") == "message/rfc822"
     expect previewed.header("content-length") == "8280" and previewed.body.size == 8280
 
-    _ = writer().post("{issue}/approval", "")
+    _ = approve_issue(issue)
     expect writer().get("{issue}/mail").body == previewed.body
     expect_refusal(sender.get("{issue}/mail"), 409, "not_sent")
     expect send_issue(sender, issue, 1720).status() == 200
@@ -37,7 +37,7 @@ test "a sent mail outlasts the cleanup of its other versions, and a new PUBLIC_U
     issue = sample_issue().issue
     _ = writer().patch(issue, `{"limit_bytes":2300}`)
     _ = writer().put("{issue}/text", fete_text)
-    approved = writer().post("{issue}/approval", "")
+    approved = approve_issue(issue)
     expect approved.int_at("links.size") == 1 and approved.int_at("attachments.size") == 1
     previewed = writer().get("{issue}/mail").body
 
@@ -78,7 +78,7 @@ test "the caller is checked before the text, at every stage" {
     (issue, sender, has_text) = (fete_draft(), mailer(), each(false, true))
     if has_text { _ = writer().put("{issue}/text", fete_text) }
     for stage in 0..3 {
-      if stage == 1 { _ = writer().post("{issue}/approval", "") }
+      if stage == 1 { _ = approve_issue(issue) }
       if stage == 2 { _ = send_issue(sender, issue) }
       expect anonymous().get("{issue}/mail").status() == 401
       expect contributor().get("{issue}/mail").status() == 403
@@ -179,7 +179,7 @@ test "whatever fails, a sender only gets the mail that was approved, once it's s
   with_server(() => {
     (issue, sender) = (fete_draft(), mailer())
     _ = writer().put("{issue}/text", fete_text)
-    _ = writer().post("{issue}/approval", "")
+    _ = approve_issue(issue)
     previewed = writer().get("{issue}/mail").body
     fetched = simulate(() => {
       _ = send_issue(sender, issue)

@@ -1,8 +1,8 @@
 import server/scenarios { anonymous, day, power_loss, start, wait }
 import server/two_worlds
 import ./scene {
-  give_score, link_path, new_issue, new_version, post_file, Sample, sample_issue, send_issue,
-  with_server, writer,
+  approve_issue, give_score, link_path, new_issue, new_version, post_file, Sample, sample_issue,
+  send_issue, with_server, writer,
 }
 
 with scenarios
@@ -13,7 +13,7 @@ test "a link works from when its issue is sent, and still does a year and a powe
     link = link_path(writer().get("{issue}/plan"))
     unknown = anonymous().get("/files/0/0")
     expect unknown.status() == 404 and anonymous().get(link).body == unknown.body
-    _ = writer().post("{issue}/approval", "")
+    _ = approve_issue(issue)
     expect anonymous().get(link).body == unknown.body
 
     _ = send_issue(writer(), issue)
@@ -28,7 +28,7 @@ test "a link works from when its issue is sent, and still does a year and a powe
 test "readers can't fetch a version that isn't linked" {
   with_server(() => {
     Sample { issue, small_photo, large_photo, .. } = sample_issue()
-    _ = writer().post("{issue}/approval", "")
+    _ = approve_issue(issue)
     folder = link_path(send_issue(writer(), issue)).cut_last('/').0
     for version in [small_photo, large_photo] {
       expect anonymous().get("{folder}/{version.last_bytes(32)}").status() == 404
@@ -57,7 +57,7 @@ test "every download of HTML or a script is labeled as plain text, and a picture
       .text_at("id")
     version = "{issue}/assets/page/versions/{id}"
     _ = give_score(version, 1)
-    _ = writer().post("{issue}/approval", "")
+    _ = approve_issue(issue)
     link = link_path(send_issue(writer(), issue))
 
     for reply in [
@@ -85,7 +85,7 @@ test "a reader can't tell that there's a draft, or an approved issue" {
   two_worlds.run(with_server, worlds => {
     made = worlds.secretly(owner: writer(), outsiders: [anonymous()], () => {
       issue = issue_with_a_link()
-      if is_approved { writer().post("{issue}/approval", "") } else { writer().get("{issue}/plan") }
+      if is_approved { approve_issue(issue) } else { writer().get("{issue}/plan") }
     })
 
     worlds.also_get([link_path(made)])
@@ -101,7 +101,7 @@ test "a reader can't tell that a sent issue has a version that it didn't use" {
       outsiders: [anonymous()],
       () => post_file(writer(), issue, "handout", "a rough copy"),
     )
-    _ = writer().post("{issue}/approval", "")
+    _ = approve_issue(issue)
     folder = link_path(send_issue(writer(), issue)).cut_last('/').0
     worlds.also_get(["{folder}/{unused.text_at("id")}"])
   })

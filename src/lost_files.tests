@@ -5,9 +5,9 @@ import server/scenarios {
   anonymous, kill, read_file_bytes, remove_file, Reply, server_log, start, write_file,
 }
 import ./scene {
-  expect_refusal, fete_issue, fete_picture, fete_text, give_score, link_path, mailer, map_picture,
-  new_issue, new_version, require_attachment, send_issue, week_draft, week_issue, with_server,
-  writer,
+  approve_issue, expect_refusal, fete_issue, fete_picture, fete_text, give_score, link_path, mailer,
+  map_picture, new_issue, new_version, require_attachment, send_issue, week_draft, week_issue,
+  with_server, writer,
 }
 
 with scenarios
@@ -61,7 +61,7 @@ test "an issue whose linked file is lost stays approved, and goes once that's up
     expect writer().delete("{issue}/approval").status() == 204
     _ = writer().delete("{issue}/assets/map/versions/{approved.text_at("links.0.version_id")}")
     _ = give_score(new_version(writer(), issue, "map", map_picture()), 80)
-    _ = writer().post("{issue}/approval", "")
+    _ = approve_issue(issue)
     expect anonymous().get(link_path(send_issue(sender, issue))).body == map_picture()
   })
 }
@@ -103,7 +103,7 @@ test "neither an unused version nor a repeat of a send needs its file" {
     (issue, sender) = (week_draft(), mailer())
     _ = new_version(writer(), issue, "fete", "spare ".repeat(50))
     _ = writer().put("{issue}/text", fete_text)
-    _ = writer().post("{issue}/approval", "")
+    _ = approve_issue(issue)
     while_stopped(() => stored_file("spare ").lose())
     retrying = sender.with_header("idempotency-key", "k")
     first = send_issue(retrying, issue)
@@ -150,7 +150,7 @@ fn expect_sent_only_if_whole(uploads: Uploads) {
       if upload.is_marked { _ = require_attachment(issue, name) }
     }
 
-    approved = writer().post("{issue}/approval", "")
+    approved = approve_issue(issue)
     var harmed = List<(Text, Stored)>()
     for i, upload in uploads {
       name = asset_names[i]
@@ -200,7 +200,7 @@ fn long_issue() -> Text {
     _ = give_score(new_version(writer(), issue, "a{i}", "a page"), 0)
   }
 
-  _ = writer().post("{issue}/approval", "")
+  _ = approve_issue(issue)
   issue
 }
 
@@ -239,7 +239,7 @@ test "the files that a send has read don't vouch for a new approval's" {
       _ = writer().delete("{issue}/assets/{replaced}")
       _ = give_score(new_version(writer(), issue, replaced, "the menu"), 0)
       stored_file("the menu").lose()
-      if is_approved_again { expect writer().post("{issue}/approval", "").status() == 200 }
+      if is_approved_again { _ = approve_issue(issue) }
     })
 
     expect_refusal(reply, 409, if is_approved_again { "changed" } else { "not_approved" })

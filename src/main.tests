@@ -4,8 +4,8 @@ import server/access_test { Customer }
 import server/request_search
 import server/scenarios { anonymous, Reply, TestClient, wait }
 import ./scene {
-  contributor, give_score, link_path, mailer, new_issue, new_version, post_file, put_text,
-  sample_issue, send_issue, with_new_key, with_server, with_server_at, writer,
+  approve_issue, contributor, give_score, link_path, mailer, new_issue, new_version, post_file,
+  put_text, sample_issue, send_issue, with_new_key, with_server, with_server_at, writer,
 }
 
 with scenarios
@@ -33,7 +33,7 @@ test "whatever fails, an acknowledged upload is kept and a retry doesn't add it 
 test "whatever fails, once a sender has a manifest, its link works after a cleanup" {
   with_server(() => {
     issue = sample_issue().issue
-    approved = writer().post("{issue}/approval", "")
+    approved = approve_issue(issue)
     sent = simulate(() => {
       reply = send_issue(once(writer(), "k"), issue)
       _ = writer().post("{issue}/cleanup", "")
@@ -53,7 +53,7 @@ test "whatever fails, once a sender has a manifest, its link works after a clean
 test "a send that's retried after a confirmation gets the first reply, and doesn't undo it" {
   with_server(() => {
     issue = sample_issue().issue
-    _ = writer().post("{issue}/approval", "")
+    _ = approve_issue(issue)
     first = send_issue(once(writer(), "k"), issue)
     _ = writer().post("{issue}/mailed", "")
     expect send_issue(once(writer(), "k"), issue).body == first.body
@@ -121,7 +121,7 @@ fn set_up_team(name: Str) -> Customer {
     issue = new_issue(limit_bytes: 1000, title: "{name} week {stage}")
     _ = give_score(new_version(carl, issue, "{name}-map", name.repeat(1000)), 2)
     _ = put_text(issue, "{name} news", "Dear {name}", "<p>Dear {name}</p>")
-    if stage >= 1 { _ = writer().post("{issue}/approval", "") }
+    if stage >= 1 { _ = approve_issue(issue) }
     if stage >= 2 { _ = anonymous().get(link_path(send_issue(sender, issue))) }
     if stage == 3 { _ = sender.post("{issue}/mailed", "") }
   }

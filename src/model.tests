@@ -4,7 +4,7 @@ import json
 import server/scenarios { anonymous, kill, Reply, start, TestClient }
 import ./scene {
   contributor, expect_refusal, give_score, new_issue, new_version, post_file, send_issue,
-  with_new_key, with_server, writer,
+  try_to_approve, with_new_key, with_server, writer,
 }
 
 with scenarios
@@ -92,7 +92,7 @@ fn Model.take_step(edit self, step: Step) {
       if exists and must_attach { @marked.push(asset) }
     }
     :approve_and_reopen => {
-      status = writer().post("{@issue}/approval", "").status()
+      status = try_to_approve(@issue).status()
       expect status == if @can_be_planned() { 200 } else { 409 }
       expect writer().delete("{@issue}/approval").status() == 204
     }
@@ -163,7 +163,7 @@ fn follow(steps: [Step]) {
     }
 
     expect_taking_back_changes_nothing(model.issue)
-    approval = writer().post("{model.issue}/approval", "")
+    approval = try_to_approve(model.issue)
     if not model.can_be_planned() {
       expect_refusal(approval, 409, "unscored")
       return

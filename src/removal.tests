@@ -2,8 +2,8 @@ import json
 import tasks
 import server/scenarios { anonymous, count_files_containing, kill, Reply, start, TestClient, wait }
 import ./scene {
-  bearer, expect_refusal, fete_text, give_score, link_path, mailer, require_attachment, send_issue,
-  with_new_key, with_server, writer,
+  approve_issue, bearer, expect_refusal, fete_text, give_score, link_path, mailer,
+  require_attachment, send_issue, try_to_approve, with_new_key, with_server, writer,
 }
 
 with scenarios
@@ -49,12 +49,6 @@ fn Team.shared_draft(self) -> Shared {
     anns: upload(@ann, issue, "fete", 5700, 80),
     bobs: upload(@bob, issue, "fete", 2850, 40),
   }
-}
-
-fn approve(issue: Str) -> Reply {
-  manifest = writer().post("{issue}/approval", "")
-  expect manifest.status() == 200
-  manifest
 }
 
 fn reply_of(
@@ -124,7 +118,7 @@ test "only the approved issues that lose a version are reopened, oldest first" {
     _ = writer().put("{first}/text", fete_text)
     for issue in [second, third] { _ = upload(team.bob, issue, "fete", 2850, 40) }
     _ = upload(team.ann, third, "fete", 300)
-    manifests = [first, second, third].map(issue => approve(issue).body)
+    manifests = [first, second, third].map(issue => approve_issue(issue).body)
     text = writer().get("{first}/text").body
 
     expect team.remove_anns().body == reply_of(2, 6000, [first, third])
@@ -139,7 +133,7 @@ test "only the approved issues that lose a version are reopened, oldest first" {
     expect send_issue(sender, second).body == manifests[1]
 
     expect writer().get("{first}/text").body == text
-    again = approve(first)
+    again = approve_issue(first)
     expect again.int_at("total_score") == 40 and again.int_at("message_bytes") == 4880
     wait(1h)
     expect count_files_containing(picture(5700)) == 0
@@ -151,7 +145,7 @@ test "a sent issue loses the versions that it didn't use" {
     (sent, draft) = (new_draft(), new_draft())
     _ = upload(team.bob, sent, "fete", 2850, 40)
     _ = upload(team.ann, sent, "fete", 300)
-    _ = approve(sent)
+    _ = approve_issue(sent)
     expect send_issue(writer(), sent).int_at("attachments.size") == 1
     _ = upload(team.ann, draft, "fete", 100)
 
@@ -167,7 +161,7 @@ test "a sent issue keeps what it links or attaches, whoever uploaded that" {
     _ = upload(team.ann, issue, "film", 9000, 10)
     _ = upload(team.ann, issue, "film", 8000, 5)
     _ = writer().put("{issue}/text", fete_text)
-    _ = approve(issue)
+    _ = approve_issue(issue)
     (manifest, mail) = (send_issue(writer(), issue), writer().get("{issue}/mail").body)
     if each(false, true) { _ = writer().post("{issue}/mailed", "") }
 
@@ -195,7 +189,7 @@ test "a removal says how many of the key's versions stay, and in which issues" {
     weeks = [new_week(ann, ann), new_week(bob, bob), new_week(bob, ann)]
     _ = upload(ann, weeks[0], "fete", 300)
     for issue in reverse weeks {
-      _ = approve(issue)
+      _ = approve_issue(issue)
       expect send_issue(writer(), issue).status() == 200
     }
 
@@ -204,7 +198,7 @@ test "a removal says how many of the key's versions stay, and in which issues" {
     expect team.remove_anns().body == reply_of(0, 0, kept: 3, kept_in: [weeks[0], weeks[2]])
 
     wendys = new_week(writer(), writer())
-    _ = approve(wendys)
+    _ = approve_issue(wendys)
     expect send_issue(writer(), wendys).status() == 200
     for id in ["wendy", "nobody"] {
       expect writer().delete("/keys/{id}/uploads").body == nothing_removed
@@ -270,8 +264,8 @@ test "whatever fails, a removal is whole or not at all, and a retry gets its tot
   with_team(team => {
     drafts = List.filled_by(3, _ => team.shared_draft())
     issues = drafts.map(it => it.issue)
-    _ = approve(issues[0])
-    _ = approve(issues[2])
+    _ = approve_issue(issues[0])
+    _ = approve_issue(issues[2])
     (earlier, retrying) = (snapshot(issues), writer().with_header("idempotency-key", "k"))
 
     first = simulate(() => retrying.delete("{team.anns_key}/uploads"))
@@ -291,7 +285,7 @@ test "whatever fails, a removal is whole or not at all, and a retry gets its tot
 test "a removal that races a send either reopens the issue, or leaves it what it was sent with" {
   with_team(team => {
     shared = team.shared_draft()
-    manifest = approve(shared.issue)
+    manifest = approve_issue(shared.issue)
     replies = simulate(only: [], () => tasks.map_index(2, i => {
       if i == 0 { team.remove_anns() } else { send_issue(writer(), shared.issue) }
     }))
@@ -313,7 +307,7 @@ test "an approval that races a removal never leaves a removed version to be sent
     replies = simulate(only: [], () => tasks.map_index(2, i => {
       if i == 0 { return team.remove_anns() }
       if is_approval_late { wait(1s) }
-      writer().post("{shared.issue}/approval", "")
+      try_to_approve(shared.issue)
     }))
 
     expect replies[0].int_at("versions_removed") == 1
@@ -332,7 +326,7 @@ test "an approval that races a removal never leaves a removed version to be sent
 test "two removals at once count each version once" {
   with_team(team => {
     issue = team.shared_draft().issue
-    _ = approve(issue)
+    _ = approve_issue(issue)
     replies = simulate(only: [], () => tasks.map_index(2, _ => team.remove_anns().body))
     expect replies.sorted() == [copy nothing_removed, reply_of(1, 5700, [issue])]
   })

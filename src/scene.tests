@@ -75,6 +75,15 @@ pub fn require_attachment(issue: Str, asset: Str) -> Reply {
   writer().patch("{issue}/assets/{asset}", `{"must_attach":true}`)
 }
 
+pub fn try_to_approve(issue: Str) -> Reply { writer().post("{issue}/approval", "") }
+
+// Returns the manifest. The test fails if the approval is refused.
+pub fn approve_issue(issue: Str) -> Reply {
+  manifest = try_to_approve(issue)
+  expect manifest.status() == 200
+  manifest
+}
+
 // The paths of a draft and its versions. Its plan attaches `small_photo` and links `handout`.
 pub data Sample { issue: Text, small_photo: Text, large_photo: Text, handout: Text }
 
@@ -106,7 +115,7 @@ pub fn fete_draft() -> Text {
 // The same, approved.
 pub fn fete_issue() -> Text {
   issue = fete_draft()
-  _ = writer().post("{issue}/approval", "")
+  _ = approve_issue(issue)
   issue
 }
 
@@ -125,7 +134,7 @@ pub fn week_draft() -> Text {
 pub fn week_issue() -> Text {
   issue = week_draft()
   _ = writer().put("{issue}/text", fete_text)
-  _ = writer().post("{issue}/approval", "")
+  _ = approve_issue(issue)
   issue
 }
 
@@ -164,7 +173,7 @@ pub fn try_every_edit(issue: Str, version: Str) -> List<Reply> {
     require_attachment(issue, "handout"),
     put_text(issue, "Hi", "Hi"),
     writer().delete("{issue}/text"),
-    writer().post("{issue}/approval", ""),
+    try_to_approve(issue),
     writer().delete(version),
     writer().delete("{issue}/assets/handout"),
     writer().delete(issue),

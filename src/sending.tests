@@ -3,9 +3,9 @@ import tasks
 import server/scenarios { anonymous, kill, power_loss, Reply, start }
 import ./mail
 import ./scene {
-  contributor, expect_refusal, fete_draft, fete_issue, fete_picture, fete_text, give_score,
-  link_path, mailer, new_issue, new_version, Sample, sample_issue, send_issue, try_every_edit,
-  week_draft, week_issue, with_server, writer,
+  approve_issue, contributor, expect_refusal, fete_draft, fete_issue, fete_picture, fete_text,
+  give_score, link_path, mailer, new_issue, new_version, Sample, sample_issue, send_issue,
+  try_every_edit, try_to_approve, week_draft, week_issue, with_server, writer,
 }
 
 with scenarios
@@ -16,7 +16,7 @@ test "the sender gets nothing until an issue is approved and marked as sent" {
     expect sender.get("/outbox").int_at("issues.size") == 0
     expect_refusal(send_issue(sender, issue), 409, "not_approved")
 
-    approved = writer().post("{issue}/approval", "")
+    approved = approve_issue(issue)
     file = "{issue}/files/{approved.text_at("attachments.0.version_id")}"
     expect issue.ends_with(sender.get("/outbox").text_at("issues.0.id"))
     expect sender.get("{issue}/manifest").status() == 409 and sender.get(file).status() == 409
@@ -31,7 +31,7 @@ test "the sender gets nothing until an issue is approved and marked as sent" {
 test "the outbox lists issues in the order they were started, whichever was approved first" {
   with_server(() => {
     issues = [new_issue(title: "Week 1"), new_issue(title: "Week 2")]
-    for issue in reverse issues { _ = writer().post("{issue}/approval", "") }
+    for issue in reverse issues { _ = approve_issue(issue) }
     outbox = mailer().get("/outbox")
     expect outbox.text_at("issues.0.title") == "Week 1"
       and outbox.text_at("issues.1.title") == "Week 2"
@@ -43,7 +43,7 @@ test "a mail that's built from the manifest has exactly the size that it gives" 
     (issue, sender) = (sample_issue().issue, mailer())
     (limit, links) = each((1000, 2), (2000, 1), (100_000, 0))
     _ = writer().patch(issue, "\{\"limit_bytes\":{limit}}")
-    _ = writer().post("{issue}/approval", "")
+    _ = approve_issue(issue)
     manifest = send_issue(sender, issue)
     expect manifest.int_at("links.size") == links
       and manifest.int_at("attachments.size") == 2 - links
@@ -63,7 +63,7 @@ test "a mail that's built from the manifest has exactly the size that it gives" 
 test "a sent issue can't be edited, reopened or deleted" {
   with_server(() => {
     Sample { issue, handout, .. } = sample_issue()
-    _ = writer().post("{issue}/approval", "")
+    _ = approve_issue(issue)
     sent = send_issue(writer(), issue)
     expect_refusal(writer().delete("{issue}/approval"), 409, "already_sent")
     for refused in try_every_edit(issue, handout) { expect_refusal(refused, 409, "not_draft") }
@@ -74,7 +74,7 @@ test "a sent issue can't be edited, reopened or deleted" {
 test "when two senders and a writer who reopens race, only one of them succeeds" {
   with_server(() => {
     (issue, senders) = (sample_issue().issue, [mailer(), mailer()])
-    _ = writer().post("{issue}/approval", "")
+    _ = approve_issue(issue)
     statuses = simulate(only: [], () => tasks.map_index(3, i => {
       if i == 2 { return writer().delete("{issue}/approval").status() }
       send_issue(senders[i], issue).status()
@@ -97,7 +97,7 @@ test "a mail that would outgrow its limit is refused, and goes once the writer m
 
     expect writer().delete("{issue}/approval").status() == 204
     _ = writer().patch(issue, `{"reserved_bytes":3000}`)
-    approved = writer().post("{issue}/approval", "")
+    approved = approve_issue(issue)
     expect approved.int_at("attachments.size") == 0
     expect_refusal(send_issue(sender, issue, 10_000), 409, "too_large")
     expect anonymous().get(link_path(approved)).status() == 404
@@ -119,7 +119,7 @@ fn approve_files(sizes: FileSizes, reserved_bytes: PartSize, spare_bytes: PartSi
     _ = give_score(new_version(writer(), issue, "{i}", "x".repeat(size)), 1)
   }
 
-  writer().post("{issue}/approval", "")
+  approve_issue(issue)
 }
 
 // All that follows the sender's own part. It takes no size from the manifest.
@@ -180,7 +180,7 @@ test "a text comes out of the sender's room" {
   with_server(() => {
     (issue, sender) = (fete_draft(), mailer())
     _ = writer().put("{issue}/text", fete_text)
-    (approved, outbox) = (writer().post("{issue}/approval", ""), sender.get("/outbox"))
+    (approved, outbox) = (approve_issue(issue), sender.get("/outbox"))
     expect outbox.json_at("issues.0.has_text") == "true"
     expect outbox.int_at("issues.0.room_bytes") == 1720
 
@@ -197,7 +197,7 @@ test "the room that a sender saw doesn't outlast a new approval" {
     expect sender.get("/outbox").int_at("issues.0.room_bytes") == 2005
     _ = writer().delete("{issue}/approval")
     _ = writer().patch(issue, `{"limit_bytes":8495}`)
-    _ = writer().post("{issue}/approval", "")
+    _ = approve_issue(issue)
 
     expect_too_large(send_issue(sender, issue, 2005), 10_000)
     expect sender.get("/outbox").int_at("issues.0.room_bytes") == 500
@@ -237,7 +237,7 @@ test "a send that races a lower limit is only measured against the limit that it
       if i == 0 { return send_issue(sender, issue, 2005).status() }
       _ = writer().delete("{issue}/approval")
       _ = writer().patch(issue, `{"limit_bytes":8495}`)
-      writer().post("{issue}/approval", "").status()
+      try_to_approve(issue).status()
     }))
 
     shown = writer().get(issue)
@@ -255,13 +255,13 @@ fn in_outbox(list: Str) -> List<Text> {
 test "a sender that saw no text is refused once one has been approved" {
   with_server(() => {
     (issue, sender) = (week_draft(), mailer())
-    _ = writer().post("{issue}/approval", "")
+    _ = approve_issue(issue)
     expect sender.get("/outbox").json_at("issues.0.has_text") == "false"
     expect_refusal(send_issue(sender, issue, has_text: true), 409, "changed")
 
     _ = writer().delete("{issue}/approval")
     _ = writer().put("{issue}/text", fete_text)
-    _ = writer().post("{issue}/approval", "")
+    _ = approve_issue(issue)
     expect_refusal(send_issue(sender, issue, has_text: false), 409, "changed")
     expect sender.post("{issue}/send", `{"own_bytes":50,"has_text":"yes"}`).status() == 400
     expect in_outbox("issues") == [issue] and in_outbox("unconfirmed").is_empty()
@@ -278,7 +278,7 @@ test "a send that races a text's arrival or deletion only succeeds if its sender
     (had_text, stated) = (each(false, true), each(false, true))
     (issue, sender) = (fete_draft(), mailer())
     if had_text { _ = writer().put("{issue}/text", fete_text) }
-    _ = writer().post("{issue}/approval", "")
+    _ = approve_issue(issue)
     replies = simulate(only: [], () => tasks.map_index(2, i => {
       if i == 0 { return send_issue(sender, issue, has_text: stated) }
       _ = writer().delete("{issue}/approval")
@@ -288,7 +288,7 @@ test "a send that races a text's arrival or deletion only succeeds if its sender
         writer().put("{issue}/text", fete_text)
       }
 
-      writer().post("{issue}/approval", "")
+      try_to_approve(issue)
     }))
 
     // A sender that lost the race tries again, without looking at the outbox.
@@ -363,7 +363,7 @@ test "only a sent issue can be confirmed, and only by a sender or a writer" {
 test "confirmed or not, an issue is sent for good, and keeps its files through a cleanup" {
   with_server(() => {
     (Sample { issue, handout, .. }, is_confirmed) = (sample_issue(), each(false, true))
-    _ = writer().post("{issue}/approval", "")
+    _ = approve_issue(issue)
     sent = send_issue(writer(), issue)
     if is_confirmed { _ = writer().post("{issue}/mailed", "") }
 

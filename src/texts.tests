@@ -1,7 +1,7 @@
 import server/scenarios { power_loss, start }
 import ./scene {
-  contributor, expect_refusal, fete_draft, fete_text, mailer, new_issue, put_text, send_issue,
-  with_server, writer,
+  approve_issue, contributor, expect_refusal, fete_draft, fete_text, mailer, new_issue, put_text,
+  send_issue, with_server, writer,
 }
 
 with scenarios
@@ -94,7 +94,7 @@ test "a text is fixed once it's approved, and outlasts a reopening and other edi
   with_server(() => {
     (issue, is_sent) = (fete_draft(), each(false, true))
     _ = writer().put("{issue}/text", fete_text)
-    _ = writer().post("{issue}/approval", "")
+    _ = approve_issue(issue)
     if is_sent { _ = send_issue(writer(), issue) }
     for refusal in [put_text(issue, "Hi", "Hi"), writer().delete("{issue}/text")] {
       expect_refusal(refusal, 409, "not_draft")
