@@ -147,8 +147,8 @@ test "links and attachments are each in the order of their assets' names" {
   with_server(() => {
     issue = new_issue()
     for i, name in ["b", "a9", "C", "a10", "a"] {
-      _ = give_score(new_version(writer(), issue, name, "x".repeat(100 * (i + 1))), i + 1)
-      _ = give_score(new_version(writer(), issue, "{name}_big", "x".repeat(5000)), i + 1)
+      _ = new_version(writer(), issue, name, "x".repeat(100 * (i + 1)), score: i + 1)
+      _ = new_version(writer(), issue, "{name}_big", "x".repeat(5000), score: i + 1)
     }
 
     shown = approve_issue(issue)
@@ -206,8 +206,7 @@ test "a picture is attached only if it fits beside the text" {
 
 test "a long text is counted as it's encoded" {
   with_server(() => {
-    issue = new_issue(limit_bytes: 1_000_000)
-    _ = writer().patch(issue, `{"reserved_bytes":500}`)
+    issue = new_issue(limit_bytes: 1_000_000, reserved_bytes: 500)
     form = `{"subject":"Week 1","plain":"` + `\u00e9`.repeat(100_000) + `"}`
     expect writer().put("{issue}/text", form).status() == 204
     shown = writer().get("{issue}/plan")

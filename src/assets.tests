@@ -79,7 +79,7 @@ test "a key has at most 5,000 versions in unsent issues, even when its uploads r
   set_time_limit(5m)
   with_server(() => {
     (ann, bob, approved) = (contributor("ann"), contributor("bob"), new_issue())
-    _ = give_score(new_version(ann, approved, "fete", "x"), 80)
+    _ = new_version(ann, approved, "fete", "x", score: 80)
     _ = approve_issue(approved)
     drafts = List.filled_by(4, _ => new_issue())
     versions = List.filled_by(4999, i => new_version(ann, drafts[i % 4], "a{i / 64}", "x"))
@@ -216,7 +216,7 @@ test "a link outlives a draft with the same file, and the key of whoever uploade
   with_server(() => {
     (carl, key) = with_new_key("carl", "contributor")
     (issue, draft, contents) = (new_issue(), new_issue(), "a map ".repeat(1000))
-    _ = give_score(new_version(carl, issue, "map", contents), 1)
+    _ = new_version(carl, issue, "map", contents, score: 1)
     _ = new_version(carl, draft, "map", contents)
     _ = approve_issue(issue)
     link = link_path(send_issue(writer(), issue))

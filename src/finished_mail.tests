@@ -2,9 +2,9 @@ import tasks
 import extra/mime
 import server/scenarios { anonymous, day, power_loss, Reply, start, wait }
 import ./scene {
-  approve_issue, contributor, expect_refusal, fete_draft, fete_picture, fete_text, give_score,
-  link_path, mailer, new_issue, new_version, put_text, require_attachment, Sample, sample_issue,
-  send_issue, with_server, writer,
+  approve_issue, contributor, expect_refusal, fete_draft, fete_picture, fete_text, link_path,
+  mailer, new_issue, new_version, put_text, require_attachment, Sample, sample_issue, send_issue,
+  with_server, writer,
 }
 
 with scenarios
@@ -128,7 +128,7 @@ fn expect_exact_mail(text: state.IssueText, sizes: [Int], spare_bytes: Int) {
   limit = writer().get("{issue}/plan").int_at("message_bytes") + 1000 + spare_bytes
   _ = writer().patch(issue, "\{\"limit_bytes\":{limit}}")
   files = sizes.map(size => List.filled_by(size, i => u8((size + i) % 251)))
-  for i, file in files { _ = give_score(new_version(writer(), issue, "{i}", file), 1) }
+  for i, file in files { _ = new_version(writer(), issue, "{i}", file, score: 1) }
 
   (manifest, message) = (writer().get("{issue}/plan"), writer().get("{issue}/mail"))
   expect message.body == joined(manifest, files)

@@ -1,8 +1,8 @@
 import server/scenarios { anonymous, day, power_loss, start, wait }
 import server/two_worlds
 import ./scene {
-  approve_issue, give_score, link_path, new_issue, new_version, post_file, Sample, sample_issue,
-  send_issue, with_server, writer,
+  approve_issue, link_path, new_issue, new_version, post_file, Sample, sample_issue, send_issue,
+  with_server, writer,
 }
 
 with scenarios
@@ -51,19 +51,22 @@ test "every download of HTML or a script is labeled as plain text, and a picture
 
     (uploaded_as, served_as) = types[each(0..types.size)]
     contents = "<script>steal()</script>".repeat(100)
-    id = writer()
-      .with_header("content-type", uploaded_as)
-      .call_with_bytes("POST", "{issue}/assets/page/versions?file_name=page.html", contents)
-      .text_at("id")
-    version = "{issue}/assets/page/versions/{id}"
-    _ = give_score(version, 1)
+    version = new_version(
+      writer(),
+      issue,
+      "page",
+      contents,
+      score: 1,
+      content_type: uploaded_as,
+      file_name: "page.html",
+    )
     _ = approve_issue(issue)
     link = link_path(send_issue(writer(), issue))
 
     for reply in [
       anonymous().get(link),
       writer().get(version),
-      writer().get("{issue}/files/{id}"),
+      writer().get("{issue}/files/{version.last_bytes(32)}"),
     ] {
       expect reply.body == contents and reply.header("content-type").cut(';').0 == served_as
       expect reply.header("x-content-type-options") == "nosniff"
@@ -75,7 +78,7 @@ test "every download of HTML or a script is labeled as plain text, and a picture
 // Returns a draft whose only asset is too large to attach.
 fn issue_with_a_link() -> Text {
   issue = new_issue(limit_bytes: 1000)
-  _ = give_score(new_version(writer(), issue, "handout", "x".repeat(1000)), 1)
+  _ = new_version(writer(), issue, "handout", "x".repeat(1000), score: 1)
   issue
 }
 

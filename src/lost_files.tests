@@ -5,7 +5,7 @@ import server/scenarios {
   anonymous, kill, read_file_bytes, remove_file, Reply, server_log, start, write_file,
 }
 import ./scene {
-  approve_issue, expect_refusal, fete_issue, fete_picture, fete_text, give_score, link_path, mailer,
+  approve_issue, expect_refusal, fete_issue, fete_picture, fete_text, link_path, mailer,
   map_picture, new_issue, new_version, require_attachment, send_issue, week_draft, week_issue,
   with_server, writer,
 }
@@ -60,7 +60,7 @@ test "an issue whose linked file is lost stays approved, and goes once that's up
 
     expect writer().delete("{issue}/approval").status() == 204
     _ = writer().delete("{issue}/assets/map/versions/{approved.text_at("links.0.version_id")}")
-    _ = give_score(new_version(writer(), issue, "map", map_picture()), 80)
+    _ = new_version(writer(), issue, "map", map_picture(), score: 80)
     _ = approve_issue(issue)
     expect anonymous().get(link_path(send_issue(sender, issue))).body == map_picture()
   })
@@ -146,7 +146,7 @@ fn expect_sent_only_if_whole(uploads: Uploads) {
       _ = new_version(writer(), issue, name, "twin {name};".repeat(repeats))
 
       // With a score of 0, a long file is only attached if it's marked.
-      _ = give_score(new_version(writer(), issue, name, "used {name};".repeat(repeats)), 0)
+      _ = new_version(writer(), issue, name, "used {name};".repeat(repeats), score: 0)
       if upload.is_marked { _ = require_attachment(issue, name) }
     }
 
@@ -196,9 +196,7 @@ test "a file isn't taken for whole because an earlier send found it so" {
 // Approves an issue of 100 files, so that its send outlasts a few other requests.
 fn long_issue() -> Text {
   issue = new_issue(limit_bytes: 1 << 20)
-  for i in 0..100 {
-    _ = give_score(new_version(writer(), issue, "a{i}", "a page"), 0)
-  }
+  for i in 0..100 { _ = new_version(writer(), issue, "a{i}", "a page", score: 0) }
 
   _ = approve_issue(issue)
   issue
@@ -237,7 +235,7 @@ test "the files that a send has read don't vouch for a new approval's" {
     reply = send_during(issue, () => {
       _ = writer().delete("{issue}/approval")
       _ = writer().delete("{issue}/assets/{replaced}")
-      _ = give_score(new_version(writer(), issue, replaced, "the menu"), 0)
+      _ = new_version(writer(), issue, replaced, "the menu", score: 0)
       stored_file("the menu").lose()
       if is_approved_again { _ = approve_issue(issue) }
     })

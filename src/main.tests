@@ -4,8 +4,8 @@ import server/access_test { Customer }
 import server/request_search
 import server/scenarios { anonymous, Reply, TestClient, wait }
 import ./scene {
-  approve_issue, contributor, give_score, link_path, mailer, new_issue, new_version, post_file,
-  put_text, sample_issue, send_issue, with_new_key, with_server, with_server_at, writer,
+  approve_issue, contributor, link_path, mailer, new_issue, new_version, post_file, put_text,
+  sample_issue, send_issue, with_new_key, with_server, with_server_at, writer,
 }
 
 with scenarios
@@ -119,7 +119,7 @@ fn set_up_team(name: Str) -> Customer {
   (carl, sender) = (contributor("{name} carl"), mailer())
   for stage in 0..4 {
     issue = new_issue(limit_bytes: 1000, title: "{name} week {stage}")
-    _ = give_score(new_version(carl, issue, "{name}-map", name.repeat(1000)), 2)
+    _ = new_version(carl, issue, "{name}-map", name.repeat(1000), score: 2)
     _ = put_text(issue, "{name} news", "Dear {name}", "<p>Dear {name}</p>")
     if stage >= 1 { _ = approve_issue(issue) }
     if stage >= 2 { _ = anonymous().get(link_path(send_issue(sender, issue))) }

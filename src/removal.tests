@@ -2,8 +2,9 @@ import json
 import tasks
 import server/scenarios { anonymous, count_files_containing, kill, Reply, start, TestClient, wait }
 import ./scene {
-  approve_issue, bearer, expect_refusal, fete_text, give_score, link_path, mailer,
-  require_attachment, send_issue, try_to_approve, with_new_key, with_server, writer,
+  approve_issue, bearer, empty_draft, expect_refusal, fete_text, link_path, mailer, new_picture,
+  picture, require_attachment, send_issue, try_to_approve, week_draft, week_issue, with_new_key,
+  with_server, writer,
 }
 
 with scenarios
@@ -22,32 +23,15 @@ fn with_team(scene: fn(Team)) {
 
 fn Team.remove_anns(self) -> Reply { writer().delete("{@anns_key}/uploads") }
 
-fn new_draft() -> Text {
-  form = `{"title":"The fete","limit_bytes":10000,"reserved_bytes":500}`
-  "/issues/{writer().post("/issues", form).text_at("id")}"
-}
-
-// Returns the version's path. Its file is `bytes` long, and has its size all through it.
-fn upload(by: TestClient, issue: Str, asset: Str, bytes: Int, score: Int? = none) -> Text {
-  versions = "{issue}/assets/{asset}/versions"
-  reply = by.with_header("content-type", "image/jpeg")
-    .call_with_bytes("POST", "{versions}?file_name=fete.jpg", picture(bytes))
-  version = "{versions}/{reply.text_at("id")}"
-  if score is some(points) { expect give_score(version, points).status() == 200 }
-  version
-}
-
-fn picture(bytes: Int) -> Text { "<{bytes}>".repeat(bytes).first_bytes(bytes) }
-
 // The paths of a draft, and of the two versions of its asset `fete`.
 data Shared { issue: Text, anns: Text, bobs: Text }
 
 fn Team.shared_draft(self) -> Shared {
-  issue = new_draft()
+  issue = empty_draft()
   Shared {
     issue,
-    anns: upload(@ann, issue, "fete", 5700, 80),
-    bobs: upload(@bob, issue, "fete", 2850, 40),
+    anns: new_picture(@ann, issue, "fete", 5700, score: 80),
+    bobs: new_picture(@bob, issue, "fete", 2850, score: 40),
   }
 }
 
@@ -81,7 +65,7 @@ fn expect_only_bobs(shared: Shared) {
 test "a key's versions go, scored or not, and their files are freed, but the key still works" {
   with_team(team => {
     shared = team.shared_draft()
-    for bytes in [100, 200] { _ = upload(team.ann, shared.issue, "junk", bytes) }
+    for bytes in [100, 200] { _ = new_picture(team.ann, shared.issue, "junk", bytes) }
     expect_refusal(writer().get("{shared.issue}/plan"), 409, "unscored")
     for bytes in [5700, 100, 200] { expect count_files_containing(picture(bytes)) == 1 }
 
@@ -96,14 +80,14 @@ test "a key's versions go, scored or not, and their files are freed, but the key
     wait(1h)
     for bytes in [5700, 100, 200] { expect count_files_containing(picture(bytes)) == 0 }
     expect_only_bobs(shared)
-    expect team.ann.get(upload(team.ann, shared.issue, "fete", 100)).status() == 200
+    expect team.ann.get(new_picture(team.ann, shared.issue, "fete", 100)).status() == 200
   })
 }
 
 test "a marked asset is held when it loses its last version" {
   with_team(team => {
-    issue = new_draft()
-    _ = upload(team.ann, issue, "map", 1000, 50)
+    issue = empty_draft()
+    _ = new_picture(team.ann, issue, "map", 1000, score: 50)
     _ = require_attachment(issue, "map")
     expect team.remove_anns().body == reply_of(1, 1000)
     expect writer().get("{issue}/assets").body
@@ -114,10 +98,10 @@ test "a marked asset is held when it loses its last version" {
 
 test "only the approved issues that lose a version are reopened, oldest first" {
   with_team(team => {
-    (first, second, third) = (team.shared_draft().issue, new_draft(), new_draft())
+    (first, second, third) = (team.shared_draft().issue, empty_draft(), empty_draft())
     _ = writer().put("{first}/text", fete_text)
-    for issue in [second, third] { _ = upload(team.bob, issue, "fete", 2850, 40) }
-    _ = upload(team.ann, third, "fete", 300)
+    for issue in [second, third] { _ = new_picture(team.bob, issue, "fete", 2850, score: 40) }
+    _ = new_picture(team.ann, third, "fete", 300)
     manifests = [first, second, third].map(issue => approve_issue(issue).body)
     text = writer().get("{first}/text").body
 
@@ -142,12 +126,12 @@ test "only the approved issues that lose a version are reopened, oldest first" {
 
 test "a sent issue loses the versions that it didn't use" {
   with_team(team => {
-    (sent, draft) = (new_draft(), new_draft())
-    _ = upload(team.bob, sent, "fete", 2850, 40)
-    _ = upload(team.ann, sent, "fete", 300)
+    (sent, draft) = (empty_draft(), empty_draft())
+    _ = new_picture(team.bob, sent, "fete", 2850, score: 40)
+    _ = new_picture(team.ann, sent, "fete", 300)
     _ = approve_issue(sent)
     expect send_issue(writer(), sent).int_at("attachments.size") == 1
-    _ = upload(team.ann, draft, "fete", 100)
+    _ = new_picture(team.ann, draft, "fete", 100)
 
     expect team.remove_anns().body == reply_of(2, 400)
     expect writer().get("{draft}/assets").int_at("assets.size") == 0
@@ -158,8 +142,8 @@ test "a sent issue loses the versions that it didn't use" {
 test "a sent issue keeps what it links or attaches, whoever uploaded that" {
   with_team(team => {
     issue = team.shared_draft().issue
-    _ = upload(team.ann, issue, "film", 9000, 10)
-    _ = upload(team.ann, issue, "film", 8000, 5)
+    _ = new_picture(team.ann, issue, "film", 9000, score: 10)
+    _ = new_picture(team.ann, issue, "film", 8000, score: 5)
     _ = writer().put("{issue}/text", fete_text)
     _ = approve_issue(issue)
     (manifest, mail) = (send_issue(writer(), issue), writer().get("{issue}/mail").body)
@@ -175,30 +159,22 @@ test "a sent issue keeps what it links or attaches, whoever uploaded that" {
   })
 }
 
-fn new_week(fete_by: TestClient, map_by: TestClient) -> Text {
-  issue = new_draft()
-  _ = upload(fete_by, issue, "fete", 5700, 80)
-  _ = upload(map_by, issue, "map", 90_000, 80)
-  _ = writer().put("{issue}/text", fete_text)
-  issue
-}
-
 test "a removal says how many of the key's versions stay, and in which issues" {
   with_team(team => {
     Team { ann, bob, .. } = team
-    weeks = [new_week(ann, ann), new_week(bob, bob), new_week(bob, ann)]
-    _ = upload(ann, weeks[0], "fete", 300)
+    weeks = [week_draft(ann, ann), week_draft(bob, bob), week_draft(bob, ann)]
+    _ = new_picture(ann, weeks[0], "fete", 300)
     for issue in reverse weeks {
+      _ = writer().put("{issue}/text", fete_text)
       _ = approve_issue(issue)
       expect send_issue(writer(), issue).status() == 200
     }
 
-    _ = upload(ann, new_draft(), "fete", 100)
+    _ = new_picture(ann, empty_draft(), "fete", 100)
     expect team.remove_anns().body == reply_of(2, 400, kept: 3, kept_in: [weeks[0], weeks[2]])
     expect team.remove_anns().body == reply_of(0, 0, kept: 3, kept_in: [weeks[0], weeks[2]])
 
-    wendys = new_week(writer(), writer())
-    _ = approve_issue(wendys)
+    wendys = week_issue()
     expect send_issue(writer(), wendys).status() == 200
     for id in ["wendy", "nobody"] {
       expect writer().delete("/keys/{id}/uploads").body == nothing_removed
@@ -222,7 +198,7 @@ test "a revoked key's uploads are removed after a restart, and stay removed afte
 test "only a writer removes uploads, and an id that has none removes nothing" {
   with_team(team => {
     (issue, (sender, senders_key)) = (team.shared_draft().issue, with_new_key("sam", "sender"))
-    _ = upload(writer(), issue, "fete", 100)
+    _ = new_picture(writer(), issue, "fete", 100)
     for by in [team.ann, team.bob, sender] {
       expect by.delete("{team.anns_key}/uploads").status() == 403
     }
@@ -239,12 +215,12 @@ test "only a writer removes uploads, and an id that has none removes nothing" {
 
 test "a writer's uploads stay if they've left, or if their name looks like a key's id" {
   with_server(() => {
-    (issue, name, token) = (new_draft(), "0123456789abcdef".repeat(2), "the-new-writers-token")
-    wendys = upload(writer(), issue, "fete", 100)
+    (issue, name, token) = (empty_draft(), "0123456789abcdef".repeat(2), "the-new-writers-token")
+    wendys = new_picture(writer(), issue, "fete", 100)
     kill()
     start(["WRITER_TOKENS={name}:{token}"])
     successor = bearer("successor", token)
-    their_own = upload(successor, issue, "fete", 200)
+    their_own = new_picture(successor, issue, "fete", 200)
     for id in ["wendy", name] {
       expect successor.delete("/keys/{id}/uploads").body == nothing_removed
     }
@@ -334,9 +310,9 @@ test "two removals at once count each version once" {
 
 test "somebody else's upload of the same file stays" {
   with_team(team => {
-    issue = new_draft()
-    _ = upload(team.ann, issue, "fete", 2850)
-    bobs = upload(team.bob, issue, "fete", 2850)
+    issue = empty_draft()
+    _ = new_picture(team.ann, issue, "fete", 2850)
+    bobs = new_picture(team.bob, issue, "fete", 2850)
     expect team.remove_anns().body == reply_of(1, 2850)
     wait(1h)
     expect writer().get(bobs).body == picture(2850)

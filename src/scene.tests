@@ -35,9 +35,15 @@ pub fn bearer(name: Str, token: Str) -> TestClient {
 pub fn writer() -> TestClient { bearer("wendy", writer_token) }
 
 // Returns the path of a new draft.
-pub fn new_issue(limit_bytes: Int = 5000, title: Str = "Week 1") -> Text {
-  form =
-    json.object().put("title", title).put("limit_bytes", limit_bytes).put("reserved_bytes", 100)
+pub fn new_issue(
+  limit_bytes: Int = 5000,
+  reserved_bytes: Int = 100,
+  title: Str = "Week 1",
+) -> Text {
+  form = json.object()
+    .put("title", title)
+    .put("limit_bytes", limit_bytes)
+    .put("reserved_bytes", reserved_bytes)
   "/issues/{writer().post("/issues", form.finish()).text_at("id")}"
 }
 
@@ -51,21 +57,43 @@ pub fn contributor(name: Str = "carl") -> TestClient { with_new_key(name, "contr
 
 pub fn mailer() -> TestClient { with_new_key("mailer", "sender").0 }
 
+// By default, the file is a PNG that's named after its asset.
 pub fn post_file(
   by: TestClient,
   issue: Str,
   asset: Str,
   contents: [u8],
   content_type: Str = "image/png",
+  file_name: Text? = none,
 ) -> Reply {
-  by.with_header("content-type", content_type)
-    .call_with_bytes("POST", "{issue}/assets/{asset}/versions?file_name={asset}.png", contents)
+  path = "{issue}/assets/{asset}/versions?file_name={file_name else "{asset}.png"}"
+  by.with_header("content-type", content_type).call_with_bytes("POST", path, contents)
 }
 
-// Uploads a file, and returns the new version's path.
-pub fn new_version(by: TestClient, issue: Str, asset: Str, contents: [u8]) -> Text {
-  "{issue}/assets/{asset}/versions/{post_file(by, issue, asset, contents).text_at("id")}"
+// Uploads a file, has a writer give it any `score`, and returns the new version's path.
+pub fn new_version(
+  by: TestClient,
+  issue: Str,
+  asset: Str,
+  contents: [u8],
+  score: Int? = none,
+  content_type: Str = "image/png",
+  file_name: Text? = none,
+) -> Text {
+  id = post_file(by, issue, asset, contents, content_type, file_name).text_at("id")
+  version = "{issue}/assets/{asset}/versions/{id}"
+  if score is some(points) { expect give_score(version, points).status() == 200 }
+  version
 }
+
+// The same for `picture(bytes)`. Its type and name count toward a mail's size, so the exact sizes
+// in the tests depend on them.
+pub fn new_picture(by: TestClient, issue: Str, asset: Str, bytes: Int, score: Int? = none) -> Text {
+  new_version(by, issue, asset, picture(bytes), score, "image/jpeg", "fete.jpg")
+}
+
+// It has its size all through it, so that it can be told from other files on the disk.
+pub fn picture(bytes: Int) -> Text { "<{bytes}>".repeat(bytes).first_bytes(bytes) }
 
 pub fn give_score(version: Str, score: Int) -> Reply {
   writer().put("{version}/score", json.object().put("score", score).finish())
@@ -89,26 +117,30 @@ pub data Sample { issue: Text, small_photo: Text, large_photo: Text, handout: Te
 
 pub fn sample_issue() -> Sample {
   issue = new_issue(limit_bytes: 2000)
-  small_photo = new_version(writer(), issue, "photo", "small photo ".repeat(50))
-  large_photo = new_version(writer(), issue, "photo", "large photo ".repeat(500))
-  handout = new_version(writer(), issue, "handout", "the handout ".repeat(500))
-  for (version, score) in [(small_photo, 4), (large_photo, 9), (handout, 6)] {
-    _ = give_score(version, score)
+  Sample {
+    issue,
+    small_photo: new_version(writer(), issue, "photo", "small photo ".repeat(50), score: 4),
+    large_photo: new_version(writer(), issue, "photo", "large photo ".repeat(500), score: 9),
+    handout: new_version(writer(), issue, "handout", "the handout ".repeat(500), score: 6),
   }
-
-  Sample { issue, small_photo, large_photo, handout }
 }
 
-// Returns the path of a draft that attaches a picture. With a reserve of 500, its message has 8,495
-// of its 10,000 bytes, so the sender has room for 2,005.
-pub fn fete_draft() -> Text {
-  form = `{"title":"The fete","limit_bytes":10000,"reserved_bytes":500}`
-  issue = "/issues/{writer().post("/issues", form).text_at("id")}"
-  versions = "{issue}/assets/fete/versions"
-  upload = writer()
-    .with_header("content-type", "image/jpeg")
-    .call_with_bytes("POST", "{versions}?file_name=fete.jpg", fete_picture())
-  _ = give_score("{versions}/{upload.text_at("id")}", 80)
+// Each of the helpers below builds on an earlier one, and returns its issue's path.
+pub fn empty_draft() -> Text {
+  new_issue(limit_bytes: 10_000, reserved_bytes: 500, title: "The fete")
+}
+
+const fete_bytes = 5700
+const map_bytes = 90_000
+
+pub fn fete_picture() -> Text { picture(fete_bytes) }
+
+pub fn map_picture() -> Text { picture(map_bytes) }
+
+// It attaches `fete`. Its message has 8,495 of its 10,000 bytes, so the sender has room for 2,005.
+pub fn fete_draft(by: TestClient = writer()) -> Text {
+  issue = empty_draft()
+  _ = new_picture(by, issue, "fete", fete_bytes, score: 80)
   issue
 }
 
@@ -119,14 +151,12 @@ pub fn fete_issue() -> Text {
   issue
 }
 
-pub fn fete_picture() -> Text { "fete ".repeat(1140) }
-
 pub const fete_text = `{"subject":"Week 1","plain":"Dear reader,\nSee you at the fête.\n"}`
 
-// Returns the path of a draft with no text, which attaches `fete` and links `map`.
-pub fn week_draft() -> Text {
-  issue = fete_draft()
-  _ = give_score(new_version(writer(), issue, "map", map_picture()), 80)
+// It has no text, attaches `fete` and links `map`.
+pub fn week_draft(fete_by: TestClient = writer(), map_by: TestClient = writer()) -> Text {
+  issue = fete_draft(fete_by)
+  _ = new_picture(map_by, issue, "map", map_bytes, score: 80)
   issue
 }
 
@@ -137,8 +167,6 @@ pub fn week_issue() -> Text {
   _ = approve_issue(issue)
   issue
 }
-
-pub fn map_picture() -> Text { "a map ".repeat(15_000) }
 
 pub fn put_text(issue: Str, subject: Str, plain: Str, html: Str? = none) -> Reply {
   form = json.object().put("subject", subject).put("plain", plain).put("html", html)

@@ -1,11 +1,10 @@
-import json
 import tasks
 import server/scenarios { anonymous, kill, power_loss, Reply, start }
 import ./mail
 import ./scene {
   approve_issue, contributor, expect_refusal, fete_draft, fete_issue, fete_picture, fete_text,
-  give_score, link_path, mailer, new_issue, new_version, Sample, sample_issue, send_issue,
-  try_every_edit, try_to_approve, week_draft, week_issue, with_server, writer,
+  link_path, mailer, new_issue, new_version, Sample, sample_issue, send_issue, try_every_edit,
+  try_to_approve, week_draft, week_issue, with_server, writer,
 }
 
 with scenarios
@@ -113,10 +112,10 @@ type PartSize = Int where 0 <= it <= 5000
 
 // Approves an issue whose assets are named by their positions. Any four links fit in 1,000 bytes.
 fn approve_files(sizes: FileSizes, reserved_bytes: PartSize, spare_bytes: PartSize) -> Reply {
-  issue = new_issue(limit_bytes: reserved_bytes + 1000 + spare_bytes)
-  _ = writer().patch(issue, json.object().put("reserved_bytes", reserved_bytes).finish())
+  issue =
+    new_issue(limit_bytes: reserved_bytes + 1000 + spare_bytes, reserved_bytes: reserved_bytes)
   for i, size in sizes {
-    _ = give_score(new_version(writer(), issue, "{i}", "x".repeat(size)), 1)
+    _ = new_version(writer(), issue, "{i}", "x".repeat(size), score: 1)
   }
 
   approve_issue(issue)
