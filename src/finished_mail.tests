@@ -2,9 +2,9 @@ import tasks
 import extra/mime
 import server/scenarios { anonymous, day, power_loss, Reply, start, wait }
 import ./scene {
-  approve_issue, contributor, expect_refusal, fete_draft, fete_picture, fete_text, link_path,
-  mailer, new_issue, new_version, put_text, require_attachment, Sample, sample_issue, send_issue,
-  with_server, writer,
+  add_files, approve_issue, contributor, expect_refusal, fete_draft, fete_picture, fete_text,
+  FileSizes, join_parts, link_path, mailer, new_issue, new_version, put_text, require_attachment,
+  Sample, sample_issue, send_issue, with_server, writer,
 }
 
 with scenarios
@@ -108,36 +108,22 @@ test "a mail reader finds the two alternatives and the picture, whatever the tex
   })
 }
 
-// Joins a manifest's parts as README.md says. Each asset is named by its position in `files`.
-fn joined(manifest: Reply, files: [List<u8>]) -> Text {
-  var message = manifest.text_at("opening") + manifest.text_at("links_head")
-  for i in 0..manifest.int_at("links.size") { message += manifest.text_at("links.{i}.line") }
-  for i in 0..manifest.int_at("attachments.size") {
-    at = manifest.text_at("attachments.{i}.asset").to_int() else panic("its name is its position")
-    message += manifest.text_at("attachments.{i}.head") + mail.base64_lines(files[at])
-  }
-
-  message + manifest.text_at("closing")
-}
-
 fn expect_exact_mail(text: state.IssueText, sizes: [Int], spare_bytes: Int) {
   issue = new_issue(limit_bytes: 1 << 30)
   _ = put_text(issue, text.subject, text.plain, text.html.map(it => it[..]))
 
-  // Any four links fit in 1,000 bytes.
+  // The 1,000 bytes are for the links.
   limit = writer().get("{issue}/plan").int_at("message_bytes") + 1000 + spare_bytes
   _ = writer().patch(issue, "\{\"limit_bytes\":{limit}}")
-  files = sizes.map(size => List.filled_by(size, i => u8((size + i) % 251)))
-  for i, file in files { _ = new_version(writer(), issue, "{i}", file, score: 1) }
+  files = add_files(issue, sizes)
 
   (manifest, message) = (writer().get("{issue}/plan"), writer().get("{issue}/mail"))
-  expect message.body == joined(manifest, files)
+  expect message.body
+    == manifest.text_at("opening") + join_parts(manifest, (asset, _) => files[asset])
   expect message.header("content-length") == "{message.body.size}"
   expect message.body.size + 100 == manifest.int_at("message_bytes") <= limit
 }
 
-type FileSize = Int where 1 <= it <= 3000
-type FileSizes = List<FileSize> where it.size <= 4
 type SpareBytes = Int where 0 <= it <= 8000
 
 test "any mail is its manifest's parts, and has the size that was planned" (

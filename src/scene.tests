@@ -1,6 +1,7 @@
 // Helpers for the tests that run the real server, on a simulated network, disk and clock.
 import json
 import server/scenarios { Reply, TestClient, as_user }
+import ./mail
 import ./main
 
 const public_url = "https://news.example"
@@ -211,4 +212,34 @@ pub fn try_every_edit(issue: Str, version: Str) -> List<Reply> {
 // The path of a manifest's first link.
 pub fn link_path(manifest: Reply) -> Text {
   manifest.text_at("links.0.url").trim_prefix(public_url)
+}
+
+// Joins the parts of a manifest that follow its opening, as README.md says. It takes no size from
+// the manifest, and asks `file_of` for each attachment's file, by its asset and its version's id.
+pub fn join_parts(manifest: Reply, file_of: fn(Str, Str) -> List<u8>) -> Text {
+  var parts = manifest.text_at("links_head")
+  for i in 0..manifest.int_at("links.size") { parts += manifest.text_at("links.{i}.line") }
+  for i in 0..manifest.int_at("attachments.size") {
+    at = "attachments.{i}"
+    file = file_of(manifest.text_at("{at}.asset"), manifest.text_at("{at}.version_id"))
+    parts += manifest.text_at("{at}.head") + mail.base64_lines(file)
+  }
+
+  parts + manifest.text_at("closing")
+}
+
+pub type FileSize = Int where 1 <= it <= 3000
+
+// Any four links fit in 1,000 bytes.
+pub type FileSizes = List<FileSize> where it.size <= 4
+
+// Gives a draft a scored asset of each size, and returns their files by the assets' names.
+pub fn add_files(issue: Str, sizes: [Int]) -> Map<Text, List<u8>> {
+  var files = Map<Text, List<u8>>()
+  for at, size in sizes {
+    files["{at}"] = List.filled_by(size, i => u8((size + i) % 251))
+  }
+
+  for name, file in files { _ = new_version(writer(), issue, name, file, score: 1) }
+  files
 }

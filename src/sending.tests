@@ -1,10 +1,9 @@
 import tasks
 import server/scenarios { anonymous, kill, power_loss, Reply, start }
-import ./mail
 import ./scene {
-  approve_issue, contributor, expect_refusal, fete_draft, fete_issue, fete_picture, fete_text,
-  link_path, mailer, new_issue, new_version, Sample, sample_issue, send_issue, try_every_edit,
-  try_to_approve, week_draft, week_issue, with_server, writer,
+  add_files, approve_issue, contributor, expect_refusal, fete_draft, fete_issue, fete_picture,
+  fete_text, FileSizes, join_parts, link_path, mailer, new_issue, Sample, sample_issue, send_issue,
+  try_every_edit, try_to_approve, week_draft, week_issue, with_server, writer,
 }
 
 with scenarios
@@ -47,14 +46,8 @@ test "a mail that's built from the manifest has exactly the size that it gives" 
     expect manifest.int_at("links.size") == links
       and manifest.int_at("attachments.size") == 2 - links
 
-    var message = "x".repeat(100) + manifest.text_at("links_head")
-    for i in 0..links { message += manifest.text_at("links.{i}.line") }
-    for i in 0..2 - links {
-      file = sender.get("{issue}/files/{manifest.text_at("attachments.{i}.version_id")}")
-      message += manifest.text_at("attachments.{i}.head") + mail.base64_lines(file.bytes())
-    }
-
-    message += manifest.text_at("closing")
+    message =
+      "x".repeat(100) + join_parts(manifest, (_, id) => sender.get("{issue}/files/{id}").bytes())
     expect message.size == manifest.int_at("message_bytes") and message.size <= limit
   })
 }
@@ -106,32 +99,7 @@ test "a mail that would outgrow its limit is refused, and goes once the writer m
   })
 }
 
-type FileSize = Int where 1 <= it <= 3000
-type FileSizes = List<FileSize> where it.size <= 4
 type PartSize = Int where 0 <= it <= 5000
-
-// Approves an issue whose assets are named by their positions. Any four links fit in 1,000 bytes.
-fn approve_files(sizes: FileSizes, reserved_bytes: PartSize, spare_bytes: PartSize) -> Reply {
-  issue =
-    new_issue(limit_bytes: reserved_bytes + 1000 + spare_bytes, reserved_bytes: reserved_bytes)
-  for i, size in sizes {
-    _ = new_version(writer(), issue, "{i}", "x".repeat(size), score: 1)
-  }
-
-  approve_issue(issue)
-}
-
-// All that follows the sender's own part. It takes no size from the manifest.
-fn rest_of_mail(manifest: Reply, sizes: FileSizes) -> Text {
-  var rest = manifest.text_at("links_head")
-  for i in 0..manifest.int_at("links.size") { rest += manifest.text_at("links.{i}.line") }
-  for i in 0..manifest.int_at("attachments.size") {
-    at = manifest.text_at("attachments.{i}.asset").to_int() else panic("its name is its position")
-    rest += manifest.text_at("attachments.{i}.head") + mail.base64_lines("x".repeat(sizes[at]))
-  }
-
-  rest + manifest.text_at("closing")
-}
 
 test "an issue is sent if its real mail fits the limit, and otherwise nothing changes" (
   sizes: FileSizes,
@@ -140,9 +108,11 @@ test "an issue is sent if its real mail fits the limit, and otherwise nothing ch
   own_bytes: PartSize,
 ) {
   with_server(() => {
-    approved = approve_files(sizes, reserved_bytes, spare_bytes)
-    (issue, limit) = ("/issues/{approved.text_at("id")}", approved.int_at("limit_bytes"))
-    rest_bytes = rest_of_mail(approved, sizes).size
+    limit = reserved_bytes + 1000 + spare_bytes
+    issue = new_issue(limit, reserved_bytes)
+    files = add_files(issue, sizes.map(it => Int(it)))
+    approved = approve_issue(issue)
+    rest_bytes = join_parts(approved, (asset, _) => files[asset]).size
     (shown, outbox) = (writer().get(issue).body, writer().get("/outbox"))
     expect outbox.int_at("issues.0.room_bytes") == limit - rest_bytes
 
