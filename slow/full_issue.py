@@ -19,7 +19,7 @@ with socket.create_server(("127.0.0.1", 0)) as spare:
 os.environ.update(PROGRAM=str(PROJECT / "tmp/main"), PORT=str(port), URL=f"http://127.0.0.1:{port}")
 sys.dont_write_bytecode = True
 sys.path.insert(0, str(PROJECT / "test"))
-from service import call, new_issue, open_reply, set_text, start, try_upload
+from service import Server, add_version, call, new_issue, open_reply, refusal_of, set_text, upload
 
 
 def send_beside_other_writes(issue):
@@ -39,18 +39,14 @@ def send_beside_other_writes(issue):
 with tempfile.TemporaryDirectory() as folder:
     os.chdir(folder)
     os.environ["DATA"] = "data"
-    server = start()
-    try:
+    with Server():
         issue = new_issue(1 << 40, 0)
         for number in range(FILES):
-            status, reply = try_upload(issue, f"film{number}", bytes([number]) * FILE_BYTES)
-            assert status == 201, (number, status, reply)
-            call("PUT", f"{issue}/assets/film{number}/versions/{reply['id']}/score", {"score": 1})
+            add_version(issue, f"film{number}", bytes([number]) * FILE_BYTES, 1)
 
-        status, reply = try_upload(issue, "extra", b"x")
-        assert (status, reply.get("error")) == (403, "over_quota"), (status, reply)
+        assert refusal_of(upload, issue, "extra", b"x") == (403, "over_quota")
         assert len(call("GET", f"{issue}/assets")["assets"]) == FILES
-        assert try_upload(new_issue(25_000_000, 0), "extra", b"x")[0] == 201
+        upload(new_issue(25_000_000, 0), "extra", b"x")
 
         set_text(issue, "Week 1", "é" * 100_000, "é" * 100_000)
         manifest = call("POST", f"{issue}/approval")
@@ -59,7 +55,4 @@ with tempfile.TemporaryDirectory() as folder:
         with open_reply("GET", f"{issue}/mail") as reply:
             mail_bytes = sum(map(len, iter(lambda: reply.read(1 << 20), b"")))
             assert mail_bytes == int(reply.headers["Content-Length"]) == manifest["message_bytes"]
-    finally:
-        server.kill()
-        server.wait()
 print(f"an issue holds 8 GiB, and no more, and its mail has {mail_bytes:,} bytes")

@@ -7,7 +7,7 @@ import re
 import sys
 
 sys.dont_write_bytecode = True
-from service import add_version, call, fetch, new_issue, set_text, start
+from service import Server, add_version, call, fetch, new_issue, set_text
 
 HEADERS = b"From: news@example.com\r\nTo: reader@example.com\r\n"
 IN_SUBJECTS = [" ", "a", "=", "?", "_", "=?", "=?utf-8?B?SGk=?=", "Bcc: x"]
@@ -52,8 +52,7 @@ def check_mail(issue, subject, bodies, picture):
     assert (attached.get_filename(), attached.get_content()) == ("fete.jpg", picture)
 
 
-server = start()
-try:
+with Server():
     rng, issue = random.Random(1), new_issue(100_000, len(HEADERS))
     picture = rng.randbytes(5700)
     add_version(issue, "fete", picture, 80)
@@ -64,5 +63,3 @@ try:
     for _ in range(300):
         bodies = [random_text(rng, in_bodies, 60) for _ in range(rng.randint(1, 2))]
         check_mail(issue, random_text(rng, IN_SUBJECTS, 12), bodies, picture)
-finally:
-    server.kill()

@@ -7,7 +7,7 @@ import sys
 from concurrent.futures import ThreadPoolExecutor
 
 sys.dont_write_bytecode = True
-from service import add_version, call, new_issue, set_text, start
+from service import Server, add_version, call, new_issue, set_text
 
 
 def approve_issue(token, assets, versions):
@@ -27,8 +27,7 @@ def send_largest_issue(token):
 
 def check_removal(approved_issues, sent_issues):
     """Each issue has the longest text, and each sent one has the most assets and versions."""
-    server = start()
-    try:
+    with Server() as server:
         key = call("POST", "/keys", {"name": "ann", "role": "contributor"})
         approved = [approve_issue(key["token"], 1, 1) for _ in range(approved_issues)]
         with ThreadPoolExecutor(3) as pool:  # A fourth would take the key past its limit.
@@ -39,16 +38,11 @@ def check_removal(approved_issues, sent_issues):
         expected |= {"versions_kept": sent_issues * 100, "kept_in": sorted(sent)}
         assert call("DELETE", f"/keys/{key['id']}/uploads") == expected
 
-        server.kill()
-        server.wait()
-        server = start()
+        server.crash_and_restart()
         assert call("GET", "/outbox")["issues"] == []
         for id in approved + sent:
             left = [len(asset["versions"]) for asset in call("GET", f"/issues/{id}/assets")["assets"]]
             assert left == ([1] * 100 if id in sent else [])
-    finally:
-        server.kill()
-        server.wait()
 
 
 if __name__ == "__main__":

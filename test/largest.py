@@ -7,7 +7,7 @@ import time
 from concurrent.futures import ThreadPoolExecutor
 
 sys.dont_write_bytecode = True
-from service import URL, add_version, call, fetch, new_issue, set_text, start, try_upload
+from service import Server, add_version, call, fetch, fetch_link, new_issue, refusal_of, set_text, upload
 
 ASSETS, VERSIONS, FILE_BYTES = 100, 16, 256 << 20
 
@@ -56,7 +56,7 @@ def link_largest_file():
     call("POST", f"{issue}/approval")
     [link] = call("POST", f"{issue}/send", {"own_bytes": 0})["links"]
     assert link["sha256"] == hashlib.sha256(contents).hexdigest()
-    assert fetch("GET", link["url"].removeprefix(URL), token=None) == contents
+    assert fetch_link(link["url"]) == contents
 
 
 def attach_largest_file():
@@ -73,16 +73,12 @@ def attach_largest_file():
 def refuse_larger_file():
     issue, contents = new_issue(25_000_000, 0), bytes(FILE_BYTES + 1)
     for body in [contents, iter([contents])]:
-        status, reply = try_upload(issue, "film", body)
-        assert status == 413, (status, reply)
+        assert refusal_of(upload, issue, "film", body) == (413, "too_large")
     assert call("GET", f"{issue}/assets")["assets"] == []
 
 
-server = start()
-try:
+with Server():
     plan_largest_issue()
     link_largest_file()
     attach_largest_file()
     refuse_larger_file()
-finally:
-    server.kill()

@@ -8,7 +8,7 @@ import random
 import sys
 
 sys.dont_write_bytecode = True
-from service import URL, add_version, call, fetch, new_issue, start
+from service import Server, add_version, call, fetch, fetch_link, new_issue
 
 LIMIT, RESERVED = 5_000_000, 2_000
 
@@ -35,8 +35,7 @@ def build_mail(own_part, manifest, token):
     return own_part + rest
 
 
-server = start()
-try:
+with Server() as server:
     issue, files = new_issue(LIMIT, RESERVED), {}
     for asset, size, score in [
         ("form", 400_001, 1),
@@ -66,12 +65,7 @@ try:
     ]
 
     assert call("POST", f"{issue}/cleanup")["bytes_freed"] == 3_500_000
-    server.kill()
-    server.wait()
-    server = start()
-    url = links.get_content().removeprefix("talk: ")
-    assert fetch("GET", url.removeprefix(URL), token=None) == files["talk", 70]
-    server.terminate()
-    assert server.wait() == 0
-finally:
-    server.kill()
+    server.crash_and_restart()
+    assert fetch_link(links.get_content().removeprefix("talk: ")) == files["talk", 70]
+    server.process.terminate()
+    assert server.process.wait() == 0

@@ -4,32 +4,24 @@
 slow/many_restarts.py does so often enough to meet a rare failure.
 """
 import os
-import subprocess
 import sys
 
 sys.dont_write_bytecode = True
-from service import URL, WRITER, fetch, start
+from service import Server, failed_start, fetch
 
 
 def check_restarts(count):
     for _ in range(count):
-        with start() as server:
-            try:
-                fetch("GET", "/healthz")
-            finally:
-                server.kill()
+        with Server():
+            fetch("GET", "/healthz")
         os.remove("log")
 
 
 def check_taken_port_is_refused():
-    settings = dict(os.environ, WRITER_TOKENS=f"wendy:{WRITER}", PUBLIC_URL=URL, DATA="other")
-    with start() as server:
-        try:
-            second = subprocess.run([os.environ["PROGRAM"]], env=settings, capture_output=True, timeout=60)
-            assert second.returncode == 1 and b"the address is already in use" in second.stderr, second
-            fetch("GET", "/healthz")
-        finally:
-            server.kill()
+    with Server():
+        exit_code, log = failed_start(DATA="other")
+        assert exit_code == 1 and "the address is already in use" in log, (exit_code, log)
+        fetch("GET", "/healthz")
 
 
 if __name__ == "__main__":

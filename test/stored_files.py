@@ -7,11 +7,9 @@ import os
 import pathlib
 import sys
 import time
-import urllib.error
-import urllib.request
 
 sys.dont_write_bytecode = True
-from service import WRITER, add_version, call, fetch, new_issue, open_reply, set_text, start
+from service import Server, WRITER, add_version, call, fetch, new_issue, open_reply, refusal_of, set_text
 
 
 def listening_addresses(pid):
@@ -23,40 +21,33 @@ def listening_addresses(pid):
     return {(host, int(port, 16)) for host, port in addresses}
 
 
-def status_of(url, headers):
-    try:
-        return urllib.request.urlopen(urllib.request.Request(url, headers=headers), timeout=60).status
-    except urllib.error.HTTPError as refusal:
-        return refusal.code
-
-
 def check_is_private(addresses, path):
     [(host, port)] = [it for it in addresses if it[1] != int(os.environ["PORT"])]
     assert host == "0100007F"  # That is 127.0.0.1.
-    url = f"http://127.0.0.1:{port}{path}"
-    assert status_of(url, {}) == status_of(url, {"Authorization": f"Bearer {WRITER}"}) == 400
+    for token in [None, WRITER]:
+        assert refusal_of(fetch, "GET", path, token=token, port=port) == (400, "bad_request")
     for guess in ["", "0" * 64, WRITER]:
-        assert status_of(url, {"X-Secret": guess}) == 403
-    assert status_of(os.environ["URL"] + path, {"X-Secret": "0" * 64}) == 404
+        refusal = refusal_of(fetch, "GET", path, token=None, headers={"X-Secret": guess}, port=port)
+        assert refusal == (403, "forbidden")
+    assert refusal_of(fetch, "GET", path, token=None, headers={"X-Secret": "0" * 64}) == (404, "no_route")
 
 
 def check_mail_outlasts_sigterm(server, issue):
     whole = fetch("GET", f"{issue}/mail")
     with open_reply("GET", f"{issue}/mail") as reply:
         beginning = reply.read(1000)
-        server.terminate()
+        server.process.terminate()
         time.sleep(0.5)
         assert beginning + reply.read() == whole
-    assert server.wait(30) == 0
+    assert server.process.wait(30) == 0
 
 
 if not os.path.exists("/proc/net/tcp"):
     pathlib.Path(os.environ["SKIP_FILE"]).write_text("it finds the second server's port in /proc")
     sys.exit()
 
-server = start()
-try:
-    addresses = listening_addresses(server.pid)
+with Server() as server:
+    addresses = listening_addresses(server.process.pid)
     issue = new_issue(1 << 40, 0)
     set_text(issue, "Week 1", "Dear reader")
     for number in range(3):  # Each is more than the sockets can buffer.
@@ -65,5 +56,3 @@ try:
     version_id = manifest["attachments"][0]["version_id"]
     check_is_private(addresses, f"/stored/{manifest['id']}/film0/{version_id}")
     check_mail_outlasts_sigterm(server, issue)
-finally:
-    server.kill()

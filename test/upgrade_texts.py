@@ -8,29 +8,19 @@ import json
 import pathlib
 import shutil
 import sys
-import urllib.error
 
 sys.dont_write_bytecode = True
-from service import call, fetch, set_text, start
-
-
-def refusal_of(path):
-    try:
-        fetch("GET", path)
-    except urllib.error.HTTPError as refusal:
-        return refusal.code, json.load(refusal)["error"]
-
+from service import Server, call, fetch, fetch_link, refusal_of, set_text
 
 shutil.unpack_archive(pathlib.Path(__file__).with_name("before_texts.tar.gz"))
 manifests = [pathlib.Path(name).read_bytes() for name in ["sent.json", "fete.json"]]
 sent, fete = [f"/issues/{json.loads(manifest)['id']}" for manifest in manifests]
-server = start()
-try:
+with Server():
     assert [fetch("GET", f"{sent}/manifest"), fetch("GET", f"{fete}/plan")] == manifests
     [link] = call("GET", f"{sent}/manifest")["links"]
-    path = link["url"].removeprefix("https://news.example")
-    assert fetch("GET", path, token=None) == b"the handout\n" * 100
-    assert refusal_of(f"{sent}/mail") == refusal_of(f"{fete}/mail") == (404, "no_text")
+    assert fetch_link(link["url"], "https://news.example") == b"the handout\n" * 100
+    for issue in [sent, fete]:
+        assert refusal_of(fetch, "GET", f"{issue}/mail") == (404, "no_text")
 
     [waiting] = call("GET", "/outbox")["issues"]
     assert waiting["has_text"] is False and waiting["room_bytes"] == 2005
@@ -39,5 +29,3 @@ try:
     set_text(fete, "Week 1", "Dear reader,\nSee you at the fête.\n")
     assert call("GET", f"{fete}/plan")["message_bytes"] == 8780
     assert len(fetch("GET", f"{fete}/mail")) == 8280
-finally:
-    server.kill()
