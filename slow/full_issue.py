@@ -3,23 +3,15 @@
 
 It needs that much room in the temporary folder, so the gate doesn't run it. Run `stet build` first.
 """
-import os
-import pathlib
-import socket
 import sys
-import tempfile
 import time
 from concurrent.futures import ThreadPoolExecutor
 
-FILES, FILE_BYTES = 32, 256 << 20
-PROJECT = pathlib.Path(__file__).resolve().parent.parent
-
-with socket.create_server(("127.0.0.1", 0)) as spare:
-    port = spare.getsockname()[1]
-os.environ.update(PROGRAM=str(PROJECT / "tmp/main"), PORT=str(port), URL=f"http://127.0.0.1:{port}")
 sys.dont_write_bytecode = True
-sys.path.insert(0, str(PROJECT / "test"))
+from by_hand import empty_folder
 from service import Server, add_version, call, new_issue, open_reply, refusal_of, set_text, upload
+
+FILES, FILE_BYTES = 32, 256 << 20
 
 
 def send_beside_other_writes(issue):
@@ -36,23 +28,20 @@ def send_beside_other_writes(issue):
     return sending.result()
 
 
-with tempfile.TemporaryDirectory() as folder:
-    os.chdir(folder)
-    os.environ["DATA"] = "data"
-    with Server():
-        issue = new_issue(1 << 40, 0)
-        for number in range(FILES):
-            add_version(issue, f"film{number}", bytes([number]) * FILE_BYTES, 1)
+with empty_folder(), Server():
+    issue = new_issue(1 << 40, 0)
+    for number in range(FILES):
+        add_version(issue, f"film{number}", bytes([number]) * FILE_BYTES, 1)
 
-        assert refusal_of(upload, issue, "extra", b"x") == (403, "over_quota")
-        assert len(call("GET", f"{issue}/assets")["assets"]) == FILES
-        upload(new_issue(25_000_000, 0), "extra", b"x")
+    assert refusal_of(upload, issue, "extra", b"x") == (403, "over_quota")
+    assert len(call("GET", f"{issue}/assets")["assets"]) == FILES
+    upload(new_issue(25_000_000, 0), "extra", b"x")
 
-        set_text(issue, "Week 1", "é" * 100_000, "é" * 100_000)
-        manifest = call("POST", f"{issue}/approval")
-        assert len(manifest["attachments"]) == FILES
-        assert send_beside_other_writes(issue) == manifest
-        with open_reply("GET", f"{issue}/mail") as reply:
-            mail_bytes = sum(map(len, iter(lambda: reply.read(1 << 20), b"")))
-            assert mail_bytes == int(reply.headers["Content-Length"]) == manifest["message_bytes"]
+    set_text(issue, "Week 1", "é" * 100_000, "é" * 100_000)
+    manifest = call("POST", f"{issue}/approval")
+    assert len(manifest["attachments"]) == FILES
+    assert send_beside_other_writes(issue) == manifest
+    with open_reply("GET", f"{issue}/mail") as reply:
+        mail_bytes = sum(map(len, iter(lambda: reply.read(1 << 20), b"")))
+        assert mail_bytes == int(reply.headers["Content-Length"]) == manifest["message_bytes"]
 print(f"an issue holds 8 GiB, and no more, and its mail has {mail_bytes:,} bytes")
