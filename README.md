@@ -130,7 +130,7 @@ can be fetched again. Issues that were sent before there were confirmations coun
 
 ## Building the mail
 A mail has these parts. With a text, `GET …/mail` gives 2 to 5, joined. Without one, the sending
-program joins them, as `build_mail` in test/mail.py does.
+program joins them, as `build_mail` in test/mail_from_manifest.py does.
 
 1. The sending program's own headers, each ending in CR LF. Without a text, those include the ones for
    a multipart/mixed message with the issue's `boundary`, and its own first part follows, ending in
