@@ -36,3 +36,17 @@ test "issues are listed in pages, newest first" {
     expect second.text_at("issues.0.title") == "Week 1" and second.json_at("next") == "null"
   })
 }
+
+test "a page has 50 issues, unless 1 to 200 are asked for" {
+  with_server(() => {
+    for week in 1..=51 { _ = new_issue(title: "Week {week}") }
+    first = writer().get("/issues")
+    expect first.int_at("issues.size") == 50 and first.text_at("issues.0.title") == "Week 51"
+    last = writer().get("/issues?from={first.text_at("next")}")
+    expect last.int_at("issues.size") == 1 and last.text_at("issues.0.title") == "Week 1"
+    expect last.json_at("next") == "null"
+
+    expect writer().get("/issues?limit=200").int_at("issues.size") == 51
+    for limit in [0, 201] { expect writer().get("/issues?limit={limit}").status() == 400 }
+  })
+}

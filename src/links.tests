@@ -1,8 +1,8 @@
 import server/scenarios { anonymous, day, power_loss, start, wait }
 import server/two_worlds
 import ./scene {
-  approve_issue, link_path, new_issue, new_version, post_file, Sample, sample_issue, send_issue,
-  with_server, writer,
+  approve_issue, link_path, map_picture, new_issue, new_version, post_file, Sample, sample_issue,
+  send_issue, sent_week, with_server, writer,
 }
 
 with scenarios
@@ -34,6 +34,17 @@ test "readers can't fetch a version that isn't linked" {
       expect anonymous().get("{folder}/{version.last_bytes(32)}").status() == 404
       expect anonymous().get(version).status() == 401
     }
+  })
+}
+
+test "a link only serves a range that comes with its ETag" {
+  with_server(() => {
+    link = link_path(writer().get("{sent_week().0}/manifest"))
+    resuming = anonymous().with_header("range", "bytes=1000-")
+    whole = resuming.get(link)
+    expect whole.status() == 200 and whole.body == map_picture()
+    rest = resuming.with_header("if-range", whole.header("etag")).get(link)
+    expect rest.status() == 206 and rest.body == map_picture().last_bytes(89_000)
   })
 }
 

@@ -2,12 +2,13 @@
 import io
 import tasks
 import server/scenarios {
-  anonymous, kill, read_file_bytes, remove_file, Reply, server_log, start, write_file,
+  anonymous, becomes_true, kill, read_file_bytes, remove_file, Reply, server_log, set_disk_fault,
+  start, write_file,
 }
 import ./scene {
   approve_issue, expect_refusal, fete_issue, fete_picture, fete_text, link_path, mailer,
-  map_picture, new_issue, new_version, require_attachment, send_issue, week_draft, week_issue,
-  with_server, writer,
+  map_picture, new_issue, new_picture, new_version, require_attachment, send_issue, week_draft,
+  week_issue, with_server, writer,
 }
 
 with scenarios
@@ -226,6 +227,20 @@ test "other writes go on while a send reads its files" {
     })
 
     expect reply.status() == 200
+  })
+}
+
+test "a send goes on if its caller hangs up while it reads its files" {
+  with_server(() => {
+    issue = new_issue(limit_bytes: 1_000_000, reserved_bytes: 500)
+    for i in 0..100 { _ = new_picture(writer(), issue, "a{i}", 2 << 20, score: 1) }
+    expect approve_issue(issue).int_at("links.size") == 100
+
+    set_disk_fault(:slow(1ms))
+    expect send_issue(writer().with_timeout(50ms), issue, 50).end is :gave_up
+    expect writer().get(issue).text_at("stage") == "approved"
+    expect becomes_true(1m, () => writer().get(issue).text_at("stage") == "sent")
+    expect issue.ends_with(writer().get("/outbox").text_at("unconfirmed.0.id"))
   })
 }
 

@@ -3,8 +3,8 @@ import tasks
 import server/scenarios { anonymous, count_files_containing, kill, Reply, start, TestClient, wait }
 import ./scene {
   approve_issue, bearer, empty_draft, expect_refusal, fete_text, link_path, mailer, new_picture,
-  picture, require_attachment, send_issue, try_to_approve, week_draft, week_issue, with_new_key,
-  with_server, writer,
+  picture, post_file, require_attachment, send_issue, try_to_approve, week_draft, week_issue,
+  with_new_key, with_server, writer,
 }
 
 with scenarios
@@ -192,6 +192,22 @@ test "a revoked key's uploads are removed after a restart, and stay removed afte
     kill()
     start([])
     expect_only_bobs(shared)
+  })
+}
+
+test "a removal doesn't stop an upload that's still arriving" {
+  with_team(team => {
+    issue = empty_draft()
+    (uploaded, _) = tasks.all(
+      () => post_file(team.ann.with_slow_body(10s), issue, "fete", picture(600)),
+      () => {
+        wait(5s)  // Half of the file has been sent.
+        expect team.remove_anns().body == nothing_removed
+      },
+    )
+
+    expect uploaded.status() == 201
+    expect team.remove_anns().body == reply_of(1, 600)
   })
 }
 

@@ -169,6 +169,16 @@ pub fn week_issue() -> Text {
   issue
 }
 
+// The same, sent, and the path of an unscored version of `fete` that it doesn't use.
+pub fn sent_week() -> (Text, Text) {
+  issue = week_draft()
+  unscored = new_picture(writer(), issue, "fete", 300)
+  _ = writer().put("{issue}/text", fete_text)
+  _ = approve_issue(issue)
+  expect send_issue(writer(), issue, 50).status() == 200
+  (issue, unscored)
+}
+
 pub fn put_text(issue: Str, subject: Str, plain: Str, html: Str? = none) -> Reply {
   form = json.object().put("subject", subject).put("plain", plain).put("html", html)
   writer().put("{issue}/text", form.finish())

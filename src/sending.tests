@@ -2,8 +2,9 @@ import tasks
 import server/scenarios { anonymous, kill, power_loss, Reply, start }
 import ./scene {
   add_files, approve_issue, contributor, expect_refusal, fete_draft, fete_issue, fete_picture,
-  fete_text, FileSizes, join_parts, link_path, mailer, new_issue, Sample, sample_issue, send_issue,
-  try_every_edit, try_to_approve, week_draft, week_issue, with_server, writer,
+  fete_text, FileSizes, join_parts, link_path, mailer, map_picture, new_issue, Sample, sample_issue,
+  send_issue, sent_week, try_every_edit, try_to_approve, week_draft, week_issue, with_server,
+  writer,
 }
 
 with scenarios
@@ -49,6 +50,23 @@ test "a mail that's built from the manifest has exactly the size that it gives" 
     message =
       "x".repeat(100) + join_parts(manifest, (_, id) => sender.get("{issue}/files/{id}").bytes())
     expect message.size == manifest.int_at("message_bytes") and message.size <= limit
+  })
+}
+
+test "a sent issue's files are just those that it attaches or links, even for a writer" {
+  with_server(() => {
+    ((issue, unscored), sender) = (sent_week(), mailer())
+    manifest = sender.get("{issue}/manifest")
+    for (entry, contents) in [("attachments.0", fete_picture()), ("links.0", map_picture())] {
+      file = sender.get("{issue}/files/{manifest.text_at("{entry}.version_id")}")
+      expect file.status() == 200 and file.body == contents
+    }
+
+    for by in [sender, writer()] {
+      expect by.get("{issue}/files/{unscored.last_bytes(32)}").status() == 404
+    }
+
+    expect writer().get(unscored).status() == 200
   })
 }
 
@@ -142,6 +160,20 @@ test "the outbox gives the boundary and the room, all of which a sender may use"
     sent = send_issue(sender, issue, 2005)
     expect sent.status() == 200 and sent.body == approved.body
     expect sent.int_at("reserved_bytes") == 500 and sent.int_at("message_bytes") == 8495
+  })
+}
+
+test "an issue with no assets and no text needs just its reserve and its closing" {
+  with_server(() => {
+    (issue, sender) = (new_issue(limit_bytes: 100, reserved_bytes: 500), mailer())
+    expect_too_large(writer().get("{issue}/plan"), 540)
+
+    _ = writer().patch(issue, `{"limit_bytes":540}`)
+    approved = approve_issue(issue)
+    expect approved.int_at("message_bytes") == 540 and approved.int_at("total_score") == 0
+    expect sender.get("/outbox").int_at("issues.0.room_bytes") == 500
+    expect_too_large(send_issue(sender, issue, 501), 541)
+    expect send_issue(sender, issue, 500).status() == 200
   })
 }
 

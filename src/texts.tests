@@ -1,7 +1,7 @@
 import server/scenarios { power_loss, start }
 import ./scene {
-  approve_issue, contributor, expect_refusal, fete_draft, fete_text, mailer, new_issue, put_text,
-  send_issue, with_server, writer,
+  approve_issue, contributor, empty_draft, expect_refusal, fete_draft, fete_text, mailer, new_issue,
+  put_text, send_issue, with_server, writer,
 }
 
 with scenarios
@@ -106,5 +106,14 @@ test "a text is fixed once it's approved, and outlasts a reopening and other edi
       expect writer().patch(issue, `{"title":"Week 2"}`).status() == 200
       expect writer().get("{issue}/text").body == shown_fete_text
     }
+  })
+}
+
+test "a text's request may have 4 MiB, and no more" {
+  with_server(() => {
+    (issue, padded) = (empty_draft(), fete_text + " ".repeat(4_194_304 - fete_text.size))
+    expect writer().put("{issue}/text", padded).status() == 204
+    expect writer().put("{issue}/text", padded.replace("Week 1", "Week 2") + " ").status() == 413
+    expect writer().get("{issue}/text").text_at("subject") == "Week 1"
   })
 }
