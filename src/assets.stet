@@ -11,6 +11,7 @@ import ./plan { Manifest }
 import ./state {
   Asset, database, max_assets, max_unsent_versions, max_versions, Role, Score, State, Version,
 }
+import ./stored_files
 
 const max_file_bytes = 256 << 20
 
@@ -153,12 +154,7 @@ fn download(
   version_id: Str,
 ) {
   version = database.read(request, state => state.asset(id, name).version(version_id))
-  send_file(request, version, edit out)
-}
-
-pub fn send_file(request: Request, version: Version, edit out: http.Stream) {
-  Version { file, media_type, file_name, .. } = version
-  attachments.send(request, database.upload_folder(), file, media_type, file_name, edit out)
+  stored_files.send_file(request, version, edit out)
 }
 
 // A null takes the version out of the running.

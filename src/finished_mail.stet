@@ -4,16 +4,15 @@ import settings
 import server/http { BodyWriter, Request }
 import server/verbs { Verbs }
 import ./access { Sender }
-import ./approval
 import ./mail { bytes_per_line }
 import ./plan { Manifest }
+import ./planning
 import ./selection { Entry }
 import ./state { database, Issue, State }
 import ./stored_files
-import ./texts
 
 pub fn add_routes(edit router: http.Router<Text>) {
-  router.with(approval.planning, group => group.stream("GET /issues/:id/mail", download))
+  router.with(planning.options, group => group.stream("GET /issues/:id/mail", download))
 }
 
 fn download(sender: Sender, edit out: http.Stream, request: Request, id: Str) {
@@ -21,7 +20,7 @@ fn download(sender: Sender, edit out: http.Stream, request: Request, id: Str) {
   (issue, assets) =
     database.read(request, state => (issue_to_mail(state, id, is_writer), state.assets_of(id)))
   http.finish_before_shutdown(() => {
-    manifest = approval.current_manifest(request, id, issue, assets)
+    manifest = planning.current_manifest(request, id, issue, assets)
     out.send_with(http.bytes(200, "message/rfc822", []), to => {
       to.set_length(manifest.added_bytes())  // A mail of any other size is broken off.
       add_mail(id, manifest, edit to)
@@ -41,7 +40,7 @@ fn issue_to_mail(state: State, id: Str, is_writer: Bool) -> Issue {
 
   if not is_writer { _ = state.sent_manifest(id) }
   issue = state.issue(id)
-  _ = texts.text_of(issue)
+  _ = issue.required_text()
   issue
 }
 

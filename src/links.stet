@@ -1,12 +1,28 @@
 // The download links in sent issues. They need no sign-in, since their ids can't be guessed.
 import error
+import settings
 import server/http { Anyone, Request }
 import server/verbs { Verbs }
-import ./assets
 import ./state { database, Issue, State, Version }
+import ./stored_files
 
 pub fn add_routes(edit router: http.Router<Text>) {
   router.stream("GET /files/:id/:version_id", download)
+}
+
+// The address at which readers reach this service, without a final slash.
+pub data PublicUrl { text: Text }
+
+pub fn public_url_from_env() -> PublicUrl {
+  url = settings.url("PUBLIC_URL") else fail settings.invalid("PUBLIC_URL", "it isn't set")
+  text = Str(url)
+
+  // A link has to fit on one line of a mail, which holds 998 bytes.
+  if text.size > 500 or text.has('?') {
+    fail settings.invalid("PUBLIC_URL", "it must have no query, and at most 500 characters")
+  }
+
+  PublicUrl { text: text.trim_suffix("/") }
 }
 
 // Readers keep their mail, so this path can never change.
@@ -14,7 +30,7 @@ pub fn url_prefix(public_url: Str, issue_id: Str) -> Text { "{public_url}/files/
 
 fn download(_: Anyone, edit out: http.Stream, request: Request, id: Str, version_id: Str) {
   version = database.read(request, state => version_for_reader(state, id, version_id))
-  assets.send_file(request, version, edit out)
+  stored_files.send_file(request, version, edit out)
 }
 
 fn version_for_reader(state: State, id: Str, version_id: Str) -> Version {

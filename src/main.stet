@@ -41,7 +41,7 @@ pub fn serve(max_issue_bytes: Size) {
   host = settings.host("HOST") else "127.0.0.1"
   port = settings.port("PORT") else 8080
   writers = config.tokens_from_env("WRITER_TOKENS")
-  public_url = approval.public_url_from_env()
+  public_url = links.public_url_from_env()
 
   // A repeated `send` has to get its manifest again, which with the longest text is up to 1.8 MB.
   http_config = http.Config { max_body: 65_536, max_kept_response: 2 << 20, logged_params: ["id"] }

@@ -9,7 +9,6 @@ import settings
 import server/http { Request, Response }
 import server/verbs { Verbs }
 import ./access { Sender }
-import ./assets
 import ./manifest_view { ManifestView }
 import ./plan { Manifest }
 import ./selection { Frame, size_of }
@@ -160,5 +159,5 @@ fn show_manifest(_: Sender, request: Request, id: Str) -> ManifestView {
 fn download(_: Sender, edit out: http.Stream, request: Request, id: Str, version_id: Str) {
   entry =
     database.read(request, state => error.found(state.sent_manifest(id).entry_for(version_id)))
-  assets.send_file(request, entry.version, edit out)
+  stored_files.send_file(request, entry.version, edit out)
 }

@@ -52,6 +52,10 @@ pub fn Issue.manifest(self) -> Manifest? {
   }
 }
 
+pub fn Issue.required_text(self) -> IssueText {
+  @text else fail error.new(404, "the issue has no text", code: "no_text")
+}
+
 fn Issue.fits_its_limit(self) -> Bool {
   manifest = @manifest() else return true
   manifest.frame.reserved_bytes == @reserved_bytes

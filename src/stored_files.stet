@@ -1,6 +1,6 @@
-// Reads an uploaded file back. The only documented way to get its bytes is `attachments.send`,
-// which makes them a whole reply. So the service asks for them from a second server of its own, on
-// a free loopback port, which answers only to a secret that's made at each start.
+// Reads uploaded files back. The only documented way to get one's bytes is `attachments.send`,
+// which makes them a whole reply. So when the service needs them itself, it asks a second server of
+// its own, on a free loopback port, which answers only to a secret that's made at each start.
 import client
 import codec
 import error
@@ -10,11 +10,17 @@ import system
 import tasks
 import tls
 import web
+import server/attachments
 import server/auth
 import server/http { Anyone, Request }
 import server/verbs { Verbs }
-import ./assets
 import ./state { database, Version }
+
+// Makes the version's file the whole reply.
+pub fn send_file(request: Request, version: Version, edit out: http.Stream) {
+  Version { file, media_type, file_name, .. } = version
+  attachments.send(request, database.upload_folder(), file, media_type, file_name, edit out)
+}
 
 data Secret is http.Header { x_secret: Text }
 
@@ -101,7 +107,7 @@ fn download(
   version = database.read(request, state => state.asset(id, name).version(version_id))
 
   // The library's own status for a lost or damaged file is 503, which a busy server gives too.
-  assets.send_file(request, version, edit out) catch failure {
+  send_file(request, version, edit out) catch failure {
     if failure.cause is :busy | :no_memory | :stopped { fail failure }
     fail error.new(410, "the file can't be read")
   }

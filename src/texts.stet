@@ -1,5 +1,4 @@
 // The routes by which a writer sets an issue's subject and text.
-import error
 import json { Json }
 import server/http { Request, Response }
 import server/verbs { Verbs }
@@ -30,19 +29,15 @@ fn set(writer: Writer, request: Request, id: Str, form: TextForm) -> Response {
 }
 
 fn show(_: Writer, request: Request, id: Str) -> TextForm {
-  text = database.read(request, state => text_of(state.issue(id)))
+  text = database.read(request, state => state.issue(id).required_text())
   TextForm { subject: text.subject, plain: text.plain, html: text.html }
 }
 
 fn delete(writer: Writer, request: Request, id: Str) -> Response {
   database.write(request, writer.caller, (state, _) => {
     draft = state.draft(id)
-    _ = text_of(draft)
+    _ = draft.required_text()
     state.issues.put(id, Issue { ..draft, text: none })
     http.empty(204)
   })
-}
-
-pub fn text_of(issue: Issue) -> IssueText {
-  issue.text else fail error.new(404, "the issue has no text", code: "no_text")
 }
