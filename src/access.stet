@@ -6,7 +6,7 @@ import server/config
 import server/http { SignedIn }
 import server/saved_state { Tx }
 import server/verbs { NoDatabase }
-import ./state { database, Role, Version }
+import ./state { database, is_writer, Role, Version }
 
 pub data WriterNames { names: List<Text> }
 
@@ -27,7 +27,7 @@ pub check Writer { pub readonly caller: SignedIn<Text> }
 pub Writer is verbs.Caller<Text> {
   checks = ["not a contributor", "not a sender"]
   fn admit(take by: SignedIn<Text>, _given: (), edit _tx: NoDatabase) -> Writer {
-    if by.role != Role.writer.rank { fail error.forbidden("only a writer may do that") }
+    if not is_writer(by.role) { fail error.forbidden("only a writer may do that") }
     Writer { caller: by }
   }
 }
@@ -38,7 +38,7 @@ pub check Contributor { pub readonly caller: SignedIn<Text> }
 pub Contributor is verbs.Caller<Text> {
   checks = ["not a sender"]
   fn admit(take by: SignedIn<Text>, _given: (), edit _tx: NoDatabase) -> Contributor {
-    if by.role != Role.contributor.rank and by.role != Role.writer.rank {
+    if by.role != Role.contributor.rank and not is_writer(by.role) {
       fail error.forbidden("only a contributor or a writer may do that")
     }
 
@@ -52,7 +52,7 @@ pub check Sender { pub readonly caller: SignedIn<Text> }
 pub Sender is verbs.Caller<Text> {
   checks = ["not a contributor"]
   fn admit(take by: SignedIn<Text>, _given: (), edit _tx: NoDatabase) -> Sender {
-    if by.role != Role.sender.rank and by.role != Role.writer.rank {
+    if by.role != Role.sender.rank and not is_writer(by.role) {
       fail error.forbidden("only a sender or a writer may do that")
     }
 
@@ -60,9 +60,9 @@ pub Sender is verbs.Caller<Text> {
   }
 }
 
-pub fn Sender.is_writer(self) -> Bool { @caller.role == Role.writer.rank }
+pub fn Sender.is_writer(self) -> Bool { is_writer(@caller.role) }
 
 // A contributor may take back their own upload, until a writer has scored it.
 pub fn may_delete(tx: Tx, version: Version) -> Bool {
-  tx.role == Role.writer.rank or (version.uploader_id == tx.user_id and version.score is none)
+  is_writer(tx.role) or (version.uploader_id == tx.user_id and version.score is none)
 }

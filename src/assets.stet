@@ -9,7 +9,7 @@ import ./access { Contributor, Writer }
 import ./names { MediaType, Name }
 import ./plan { Manifest }
 import ./state {
-  Asset, database, max_assets, max_unsent_versions, max_versions, Role, Score, State, Version,
+  Asset, database, is_writer, max_assets, max_unsent_versions, max_versions, Score, State, Version,
 }
 import ./stored_files
 
@@ -132,8 +132,7 @@ fn check_can_add(state: State, tx: Tx, id: Str, name: Str) {
     fail error.conflict("an issue has at most {max_assets} assets", code: "too_many")
   }
 
-  if tx.role != Role.writer.rank
-      and state.count_unsent_versions(tx.user_id) >= max_unsent_versions {
+  if not is_writer(tx.role) and state.count_unsent_versions(tx.user_id) >= max_unsent_versions {
     fail error.conflict("a key has at most {max_unsent_versions} unsent versions", code: "too_many")
   }
 }

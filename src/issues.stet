@@ -29,7 +29,7 @@ fn view(state: State, id: Str, issue: Issue) -> IssueView {
     title: issue.title,
     limit_bytes: issue.limit_bytes,
     reserved_bytes: issue.reserved_bytes,
-    stage: issue.stage.word(),
+    stage: issue.stage.kind().name,
     sent_at: if issue.stage is :sent(_, at) { at } else { none },
     mailed: if issue.stage is :sent(_, _) { not state.unconfirmed.has(id) } else { none },
   }

@@ -12,7 +12,7 @@ import ./access { Sender }
 import ./manifest_view { ManifestView }
 import ./plan { Manifest }
 import ./selection { Frame, size_of }
-import ./state { ByteCount, database, Issue, State }
+import ./state { ByteCount, database, Issue, StageKind, State }
 import ./stored_files
 
 // `send` reads all the files that its issue uses, which may be 8 GiB.
@@ -42,7 +42,7 @@ fn outbox_of(state: State) -> Outbox {
       == (state.unconfirmed.row(id) is not none)
   }
 
-  approved = state.issues.all_with_key(it => it.stage, "approved")
+  approved = state.issues.all_with_key(it => it.stage, StageKind.approved.name)
   Outbox {
     issues: approved.map(row => view_waiting(row.key(), row.value())),
     unconfirmed: state.unconfirmed.keys_in(:all).map(id => view_unconfirmed(state, id)),

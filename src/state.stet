@@ -28,11 +28,14 @@ pub data IssueText { subject: Subject, plain: Body, html: Body? = none }
 // as any row does.
 pub type Stage = draft | approved(Manifest) | sent(manifest: Manifest, at: Moment)
 
-pub fn Stage.word(self) -> Str {
+// A stage without what it holds. Its name is the word that replies show, and that the index has.
+pub type StageKind = draft | approved | sent
+
+pub fn Stage.kind(self) -> StageKind {
   match self {
-    :draft => "draft"
-    :approved(_) => "approved"
-    :sent(_, _) => "sent"
+    :draft => :draft
+    :approved(_) => :approved
+    :sent(_, _) => :sent
   }
 }
 
@@ -65,7 +68,7 @@ fn Issue.fits_its_limit(self) -> Bool {
 pub data IssueIndexes { stage: store.Index<Text> }
 
 pub IssueIndexes is store.Indexes<Text, Issue> {
-  fn add_keys(edit self, _id: Text, issue: Issue) { @stage.add(issue.stage.word()) }
+  fn add_keys(edit self, _id: Text, issue: Issue) { @stage.add(issue.stage.kind().name) }
 }
 
 // One size of an asset. Its file is never replaced, so a score is always for the bytes that the
@@ -107,6 +110,8 @@ pub table Role | rank: Int {
   sender       | 2
   writer       | 3
 }
+
+pub fn is_writer(rank: Int) -> Bool { rank == Role.writer.rank }
 
 // The token itself isn't stored.
 pub data Key { name: Title, role: Role, hash: Text }
@@ -184,8 +189,8 @@ pub fn State.assets_of(self, issue_id: Str) -> List<(Text, Asset)> {
 }
 
 pub fn State.count_unsent_versions(self, uploader_id: Str) -> Int {
-  ["draft", "approved"].sum(stage => {
-    ids = @issues.all_with_key(it => it.stage, stage).keys()
+  [StageKind.draft, StageKind.approved].sum(kind => {
+    ids = @issues.all_with_key(it => it.stage, kind.name).keys()
     ids.sum(id => @assets.sum_by(it => it.uploads, (uploader_id, id)))
   })
 }
@@ -271,7 +276,7 @@ pub State is saved_state.Stored {
 
     tx.guard_rule("a version arrives with no score, and its file is never replaced", same_files)
 
-    if tx.role != Role.writer.rank {
+    if not is_writer(tx.role) {
       approves_nothing =
         issues.all_changes(before.issues, (_, _, later) => later?.stage is not some(:approved(_)))
       keeps_choices = assets.all_changes(before.assets, (_, earlier, later) => {
