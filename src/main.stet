@@ -58,7 +58,7 @@ pub fn serve(max_issue_bytes: Size) {
       settings.Given = settings.give(public_url),
       settings.Given = settings.give(access.WriterNames { names: writers.names() }) {
     config.reserve_port(host, port)  // Otherwise the second server could be given it as a free one.
-    stored_files.with_reader(reader => with settings.Given = settings.give(reader) {
+    stored_files.with_second_server(server => with settings.Given = settings.give(server) {
       cores.each(config.core_count(port), _ => {
         http.serve(
           host,

@@ -5,7 +5,6 @@
 // It may also crash before it mails one, so a sent issue is listed as unconfirmed until it says so.
 import error
 import json { Json }
-import settings
 import server/http { Request, Response }
 import server/verbs { Verbs }
 import ./access { Sender }
@@ -106,10 +105,9 @@ fn send(sender: Sender, request: Request, id: Str, form: SendForm) -> Response {
 
 // A manifest's entries are in the order of their assets' names.
 fn first_unreadable(id: Str, manifest: Manifest) -> Text? {
-  reader = settings.Given<stored_files.Reader>.get()
-  http.finish_before_shutdown(() => {
+  stored_files.with_files(id, files => {
     for entry in manifest.entries {
-      if not reader.is_whole(id, entry.asset, entry.version) { return some(copy entry.asset) }
+      if not files.is_whole(entry) { return some(copy entry.asset) }
     }
 
     none
