@@ -45,7 +45,8 @@ fn approve(writer: Writer, request: Request, id: Str) -> Response {
 
 fn reopen(writer: Writer, request: Request, id: Str) -> Response {
   database.write(request, writer.caller, (state, _) => {
-    issue = state.unsent(id)
+    issue = state.issue(id)
+    issue.check_unsent()
     state.issues.put(id, Issue { ..issue, stage: :draft })
     http.empty(204)
   })

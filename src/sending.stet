@@ -78,63 +78,95 @@ fn view_unconfirmed(state: State, id: Str) -> Unconfirmed {
 // first part too if the issue has no text. `has_text` says which of those the sender has prepared.
 data SendForm is Json { own_bytes: ByteCount, has_text: Bool? }
 
+fn SendForm.agrees_on_text(self, issue: Issue) -> Bool {
+  stated = @has_text else return true
+  stated == (issue.text is not none)
+}
+
+fn SendForm.mail_bytes(self, manifest: Manifest) -> Int { @own_bytes + manifest.added_bytes() }
+
+// What a send found out about its files, and which manifest's they were. `skipped` means that the
+// issue wasn't ready to go, so none were read.
+type FileCheck = skipped | whole(Manifest) | unreadable(manifest: Manifest, asset: Text)
+
 // This succeeds only once, so that two senders don't both mail an issue.
 fn send(sender: Sender, request: Request, id: Str, form: SendForm) -> Response {
   // Reading files inside the change would hold up every other write. Refusals are still left to the
   // change, so that a repeat of a send that succeeded gets the first reply.
-  candidate: Manifest? =
-    database.read(request, state => some(manifest_to_send(state.issue(id), form)) catch _ { none })
-  unreadable = if candidate is some(it) { first_unreadable(id, it) } else { none }
+  ready = database.read(request, state => manifest_if_ready(try state.issues.get(id), form))
+  files: FileCheck = if ready is some(it) { check_files(id, it) } else { :skipped }
 
   database.write(request, sender.caller, (state, tx) => {
-    issue = state.unsent(id)
-    manifest = manifest_to_send(issue, form)
-    if candidate != manifest {
-      fail error.conflict("the issue was approved afresh during the send", code: "changed")
-    }
-
-    if unreadable is some(asset) {
-      fail error.with_field(error.conflict("a file is lost or damaged", code: "unreadable"), asset)
-    }
-
+    issue = state.issue(id)
+    manifest = manifest_to_send(issue, form, files)
     state.issues.put(id, Issue { ..issue, stage: :sent(manifest, tx.now) })
     state.unconfirmed.put(id, ())
     http.json_of(200, manifest_view.view(id, issue, manifest))
   })
 }
 
-// A manifest's entries are in the order of their assets' names.
-fn first_unreadable(id: Str, manifest: Manifest) -> Text? {
-  stored_files.with_files(id, files => {
-    for entry in manifest.entries {
-      if not files.is_whole(entry) { return some(copy entry.asset) }
+// There may be 8 GiB of files, so they're only read if nothing else would refuse the send.
+fn manifest_if_ready(issue: Issue, form: SendForm) -> Manifest? {
+  claim result
+    == if issue.stage is :approved(manifest) and is_ready(issue, manifest, form) {
+      some(manifest)
+    } else {
+      none
     }
 
-    none
+  :approved(manifest) = issue.stage else return none
+  is_within_limit = form.mail_bytes(manifest) <= issue.limit_bytes
+  if form.agrees_on_text(issue) and is_within_limit { manifest } else { none }
+}
+
+// A manifest's entries are in the order of their assets' names, so this finds the first by name.
+fn check_files(id: Str, manifest: Manifest) -> FileCheck {
+  stored_files.with_files(id, files => {
+    for entry in manifest.entries {
+      if not files.is_whole(entry) { return FileCheck.unreadable(manifest, entry.asset) }
+    }
+
+    FileCheck.whole(manifest)
   })
 }
 
-fn manifest_to_send(issue: Issue, form: SendForm) -> Manifest {
+// These are all of a send's conflicts, in the order in which they're given.
+fn manifest_to_send(issue: Issue, form: SendForm, files: FileCheck) -> Manifest {
   claim if issue.stage is :approved(manifest)
-      and (form.has_text, issue.text) is (none, _) | (some(true), some(_)) | (some(false), none)
-      and fits(form.own_bytes, manifest, issue.limit_bytes) {
+      and is_ready(issue, manifest, form)
+      and files == :whole(manifest) {
     succeeds and result == manifest
   } else {
     fails
   }
 
+  issue.check_unsent()
   :approved(manifest) =
     issue.stage else fail error.conflict("the issue isn't approved", code: "not_approved")
-  if form.has_text is some(stated) and stated != (issue.text is not none) {
+  if not form.agrees_on_text(issue) {
     fail error.conflict("the issue's has_text isn't what was stated", code: "changed")
   }
 
-  mail_bytes = form.own_bytes + manifest.added_bytes()
+  mail_bytes = form.mail_bytes(manifest)
   if mail_bytes > issue.limit_bytes {
     fail error.conflict("the mail would have {mail_bytes} bytes", code: "too_large")
   }
 
-  manifest
+  match files {
+    :whole(checked) if checked == manifest => manifest
+    :unreadable(checked, asset) if checked == manifest =>
+      fail error.with_field(error.conflict("a file is lost or damaged", code: "unreadable"), asset)
+
+    // When the send began, the issue either wasn't ready or had another manifest.
+    :skipped | :whole(_) | :unreadable(_, _) =>
+      fail error.conflict("the issue was approved afresh during the send", code: "changed")
+  }
+}
+
+// Any stated `has_text` is so of the issue, and the mail fits.
+spec fn is_ready(issue: Issue, manifest: Manifest, form: SendForm) -> Bool {
+  (form.has_text, issue.text) is (none, _) | (some(true), some(_)) | (some(false), none)
+    and fits(form.own_bytes, manifest, issue.limit_bytes)
 }
 
 // The message is within the limit when the sender's own part takes the place of the reserve.

@@ -55,6 +55,12 @@ pub fn Issue.manifest(self) -> Manifest? {
   }
 }
 
+pub fn Issue.check_unsent(self) {
+  if @stage is :sent(_, _) {
+    fail error.conflict("the issue has been sent", code: "already_sent")
+  }
+}
+
 pub fn Issue.required_text(self) -> IssueText {
   @text else fail error.new(404, "the issue has no text", code: "no_text")
 }
@@ -142,15 +148,6 @@ pub fn State.draft(self, id: Str) -> Issue {
   issue = @issue(id)
   if issue.stage is not :draft {
     fail error.conflict("the issue isn't a draft", code: "not_draft")
-  }
-
-  issue
-}
-
-pub fn State.unsent(self, id: Str) -> Issue {
-  issue = @issue(id)
-  if issue.stage is :sent(_, _) {
-    fail error.conflict("the issue has been sent", code: "already_sent")
   }
 
   issue
