@@ -173,7 +173,7 @@ The proofs cover every input on which the code returns, and trust the server lib
 - An encoded `plain` or `html` never has `=_`, with which both boundaries begin, so it can't start
   another part. The layout around them, and that they decode to what was given, are only tested.
 
-**Proved of every route that saves anything** (`State.rules` in src/state.stet):
+**Proved of every route that saves anything** (src/rules.stet):
 - An approval saves a plan with all that's proved of the planner, for the issue's limit, reserve and
   assets as they are at that moment. That its opening is from the issue's present text, and not an
   earlier one, is only tested.

@@ -9,5 +9,5 @@ limits src/main.stet
   may read $BACKUP_SENT
   // `including` lets an operator link a subfolder to another disk, which they name in MORE_DATA.
   may edit ($DATA or data) including $MORE_DATA
-  // So that every change is covered by the proofs of the rules in src/state.stet.
+  // So that every change is covered by the proofs of the rules in src/rules.stet.
   nobody may use saved_state.Tx.skip_proof

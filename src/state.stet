@@ -1,4 +1,4 @@
-// The stored data, and the rules that every change to it has to pass.
+// The stored data. rules.stet has the rules that every change to it has to pass.
 import error
 import server/attachments
 import server/saved_state { Tx }
@@ -6,6 +6,8 @@ import server/store
 import ./names { MediaType, Name }
 import ./plan { Manifest }
 import ./planned { Planned }
+
+part rules
 
 pub const max_assets = 100
 pub const max_versions = 16
@@ -63,12 +65,6 @@ pub fn Issue.check_unsent(self) {
 
 pub fn Issue.required_text(self) -> IssueText {
   @text else fail error.new(404, "the issue has no text", code: "no_text")
-}
-
-fn Issue.fits_its_limit(self) -> Bool {
-  manifest = @manifest() else return true
-  manifest.frame.reserved_bytes == @reserved_bytes
-    and manifest.frame.message_bytes(manifest.entries) <= @limit_bytes
 }
 
 pub data IssueIndexes { stage: store.Index<Text> }
@@ -185,148 +181,6 @@ pub fn State.assets_of(self, issue_id: Str) -> List<(Text, Asset)> {
     .map(key => (key.1, @assets.get(key) else panic("the key was just listed")))
 }
 
-pub fn State.count_unsent_versions(self, uploader_id: Str) -> Int {
-  [StageKind.draft, StageKind.approved].sum(kind => {
-    ids = @issues.all_with_key(it => it.stage, kind.name).keys()
-    ids.sum(id => @assets.sum_by(it => it.uploads, (uploader_id, id)))
-  })
-}
-
-pub State is saved_state.Stored {
-  keeps_files = true
-
-  // A key may be revoked while its request, such as a long upload, is still running.
-  fn check_caller(self, user: saved_state.AppUser, _now: Moment) {
-    if user.key_hash is not none and not @keys.has(user.id) {
-      fail error.new(401, code: "key_revoked")
-    }
-  }
-
-  // This runs after every change, whichever route made it. If a rule is broken, nothing is saved.
-  fn rules(before: State, after: State, edit tx: Tx) {
-    // A new table won't compile until it's listed here.
-    State { issues, assets, unconfirmed, keys: _ } = after
-
-    is_final = issues.all_old_rows(before.issues, issue => issue.stage is not :sent(_, _))
-    kept_is_final = tx.keeps_rule("a sent issue is never changed or removed", is_final)
-    proved require kept_is_final
-
-    as_approved = issues.all_changes(before.issues, (_, earlier, later) => {
-      issue = later else return true
-      :sent(manifest, _) = issue.stage else return true
-      earlier == Issue { ..issue, stage: :approved(manifest) }
-    })
-
-    kept_as_approved = tx.keeps_rule("what's sent is what was approved", as_approved)
-    proved require kept_as_approved
-
-    awaits_mailing = issues.all_changes(before.issues, (id, _, later) => {
-      later?.stage is not some(:sent(_, _)) or unconfirmed.has(id)
-    })
-
-    kept_awaits_mailing = tx.keeps_rule("an issue is unconfirmed when it's sent", awaits_mailing)
-    proved require kept_awaits_mailing
-
-    just_sent = unconfirmed.all_changes(before.unconfirmed, (id, _, later) => {
-      later is none
-        or (before.issues.get(id)?.stage is some(:approved(_))
-          and issues.get(id)?.stage is some(:sent(_, _)))
-    })
-
-    kept_just_sent = tx.keeps_rule("an issue only becomes unconfirmed by being sent", just_sent)
-    proved require kept_just_sent
-
-    fits = issues.all_changes(before.issues, (_, _, new) => new?.fits_its_limit() != false)
-    tx.guard_rule("a manifest fits its issue's limit", fits)
-
-    is_current = issues.all_changes(before.issues, (id, _, later) => match later?.stage {
-      some(:approved(manifest)) => has_each_once(manifest, after.assets_of(id))
-      else => true
-    })
-
-    kept_is_current = tx.keeps_rule("an approved manifest has each asset once", is_current)
-    proved require kept_is_current
-
-    is_frozen = assets.all_changes(before.assets, ((id, _), _, _) => {
-      issues.get(id)?.stage is not some(:approved(_))
-    })
-
-    kept_is_frozen = tx.keeps_rule("an approved issue's assets don't change", is_frozen)
-    proved require kept_is_frozen
-
-    keeps_used = assets.all_changes(before.assets, ((id, _), earlier, later) => {
-      match issues.get(id)?.stage {
-        some(:sent(manifest, _)) => manifest.entries.all(entry => {
-          not holds(earlier, entry.version) or holds(later, entry.version)
-        })
-        else => true
-      }
-    })
-
-    kept_keeps_used =
-      tx.keeps_rule("a sent issue's assets keep the versions that it used", keeps_used)
-    proved require kept_keeps_used
-
-    same_files = assets.all_changes(before.assets, (_, earlier, later) => {
-      only_adds_or_scores(earlier else Asset {}, later else Asset {})
-    })
-
-    tx.guard_rule("a version arrives with no score, and its file is never replaced", same_files)
-
-    if not is_writer(tx.role) {
-      approves_nothing =
-        issues.all_changes(before.issues, (_, _, later) => later?.stage is not some(:approved(_)))
-      keeps_choices = assets.all_changes(before.assets, (_, earlier, later) => {
-        choices_in(earlier else Asset {}) == choices_in(later else Asset {})
-      })
-
-      tx.guard_rule("only a writer scores, marks or approves", approves_nothing and keeps_choices)
-
-      keeps_text =
-        issues.all_changes(before.issues, (_, earlier, later) => earlier?.text == later?.text)
-      tx.guard_rule("only a writer changes a text", keeps_text)
-
-      keeps_held = assets.all_changes(before.assets, (_, earlier, later) => {
-        earlier?.is_held() != true or later?.is_held() == true
-      })
-
-      tx.guard_rule("only a writer lets a held asset go", keeps_held)
-
-      // A key that's already over the limit keeps its versions, and may still delete them.
-      within_limit = assets.all_changes(before.assets, (_, earlier, later) => {
-        (later else Asset {}).versions.all(version => {
-          holds(earlier, version)
-            or after.count_unsent_versions(version.uploader_id) <= max_unsent_versions
-        })
-      })
-
-      tx.guard_rule("no upload takes a key past its limit", within_limit)
-    }
-
-    // This never runs, since it would take solving the issue again.
-    if not tx.skips_proof {
-      proved require every id: Text {
-        if issues.row(id) is some(issue) and issue.stage is :approved(_) {
-          before.issues.row(id) == some(issue) or after.has_best_manifest(id, issue)
-        }
-      }
-    }
-  }
-}
-
-// Its manifest was planned from it and its present assets, so all of Planned's claims hold.
-spec fn State.has_best_manifest(self, id: Str, issue: Issue) -> Bool {
-  any it: Planned {
-    it.id == id
-      and issue.stage is :approved(manifest)
-      and manifest == it.manifest
-      and issue.limit_bytes == it.issue.limit_bytes
-      and issue.reserved_bytes == it.issue.reserved_bytes
-      and issue.text == it.issue.text
-      and @has_just_these_assets(id, it.assets)
-  }
-}
-
 spec fn State.has_just_these_assets(self, issue_id: Str, assets: [(Text, Asset)]) -> Bool {
   (every (name, asset) in assets { @assets.row((issue_id, name)) == some(asset) })
     and (every name: Text {
@@ -335,33 +189,9 @@ spec fn State.has_just_these_assets(self, issue_id: Str, assets: [(Text, Asset)]
     and every i in 1..assets.size { assets[i - 1].0 < assets[i].0 }
 }
 
-fn holds(asset: Asset?, version: Version) -> Bool { asset is some(it) and it.versions.has(version) }
-
-// Each version that's new has no score, and each other is as it was but for its score.
-fn only_adds_or_scores(earlier: Asset, later: Asset) -> Bool {
-  later.versions.all(version => match earlier.versions.first_where(it => it.id == version.id) {
-    some(was) => version == Version { ..was, score: version.score }
-    none => version.score is none
+pub fn State.count_unsent_versions(self, uploader_id: Str) -> Int {
+  [StageKind.draft, StageKind.approved].sum(kind => {
+    ids = @issues.all_with_key(it => it.stage, kind.name).keys()
+    ids.sum(id => @assets.sum_by(it => it.uploads, (uploader_id, id)))
   })
-}
-
-// What the writer has decided about an asset: whether it's marked, and its scored versions.
-fn choices_in(asset: Asset) -> (Bool, List<Version>) {
-  (asset.must_attach, asset.versions.filter(it => it.score is not none))
-}
-
-// Each asset is there as one of its versions as they're scored now, and attached if it's marked.
-fn has_each_once(manifest: Manifest, assets: [(Text, Asset)]) -> Bool {
-  if manifest.entries.size != assets.size { return false }
-  for i, (name, asset) in assets {
-    entry = manifest.entries[i]
-    if not (entry.asset == name
-        and asset.versions.has(entry.version)
-        and entry.version.score is not none
-        and not (asset.must_attach and entry.is_link())) {
-      return false
-    }
-  }
-
-  true
 }
