@@ -7,7 +7,6 @@ import server/saved_state { Tx }
 import server/verbs { Verbs }
 import ./access { Contributor, Writer }
 import ./names { MediaType, Name }
-import ./plan { Manifest }
 import ./state {
   Asset, database, is_writer, max_assets, max_unsent_versions, max_versions, Score, State, Version,
 }
@@ -193,7 +192,7 @@ fn delete_version(
       fail error.forbidden("a contributor may only delete their own unscored versions")
     }
 
-    state.keep_versions((id, name), asset, asset.versions.filter(it => it.id != version_id))
+    _ = state.remove_versions((id, name), asset, it => it.id == version_id)
     http.empty(204)
   })
 }
@@ -221,23 +220,15 @@ data Cleaned is Json { versions_removed: Int, bytes_freed: Int }
 // Removes the versions that a sent issue neither attaches nor links.
 fn clean_up(writer: Writer, request: Request, id: Str) -> Response {
   database.write(request, writer.caller, (state, _) => {
-    manifest = state.sent_manifest(id)
+    _ = state.sent_manifest(id)
+    issue = state.issue(id)
     var unused = List<Version>()
     for key in state.assets.keys_in(:under(id)) {
       asset = state.assets.get(key) else panic("the key was just listed")
-      unused.append(asset.versions.filter(version => manifest.entry_for(version.id) is none))
-      state.assets.put(key, without_unused(asset, manifest))
+      unused.append(state.remove_versions(key, asset, it => not issue.keeps_forever(it)))
     }
 
     bytes_freed = unused.sum(version => version.file.blob.size)
     http.json_of(200, Cleaned { versions_removed: unused.size, bytes_freed })
   })
-}
-
-fn without_unused(asset: Asset, manifest: Manifest) -> Asset {
-  claim every entry in manifest.entries {
-    if asset.versions.has(entry.version) { result.versions.has(entry.version) }
-  }
-
-  Asset { ..asset, versions: asset.versions.filter(it => manifest.entry_for(it.id) is not none) }
 }

@@ -53,6 +53,7 @@ fn remove_uploads(edit state: State, key_id: Str) -> Removal {
   ids = state.issues.keys_in(:all)  // These sort by age.
   var removal = Removal {}
   for done, id in ids {
+    // The issues before this one are finished, and the rest are as they were.
     invariant every other: Text {
       if ids[done..].has(other) {
         is_untouched(old state, state, other)
@@ -71,41 +72,45 @@ fn remove_uploads(edit state: State, key_id: Str) -> Removal {
     }
   }
 
-  Removal {
-    ..removal,
-    versions_kept: count_kept(state, key_id),
-    kept_in: issues_that_keep(state, key_id),
-  }
+  (versions_kept, kept_in) = count_kept(state, key_id)
+  Removal { ..removal, versions_kept, kept_in }
 }
 
-fn count_kept(state: State, key_id: Str) -> Int {
-  claim result == count_versions(state, key_id)
+// Returns how many versions the key has, and the ids of their issues, oldest first. The `uploads`
+// index has the same counts, but a proof can't follow an index's sums, so this reads the assets.
+fn count_kept(state: State, key_id: Str) -> (Int, List<Text>) {
+  claim result.0 == count_versions(state, key_id)
+  claim lists_the_issues(result.1, state, key_id)
 
-  var total = 0
-  spec var left = state.assets.contents()
-  prove count_in(left, key_id) == count_versions(state, key_id) by {
+  // `unread` is only for the proof. It's the assets that the loop has yet to reach, so that what's
+  // been counted and what's in those always add up to the whole.
+  spec var unread = state.assets.contents()
+  prove count_in(unread, key_id) == count_versions(state, key_id) by {
     unfold state.assets.sum(asset => asset.versions.count(it => it.uploader_id == key_id))
   }
 
+  var total = 0, issue_ids = Set<Text>()
   for row in state.assets.all() {
-    invariant left == _rest.rows_left()
-    invariant total + count_in(left, key_id) == count_versions(state, key_id)
+    invariant unread == _rest.rows_left()
+    invariant total + count_in(unread, key_id) == count_versions(state, key_id)
+    invariant every id: Text {
+      issue_ids.has(id) == any name: Text {
+        not unread.has((id, name))
+          and state.assets.row((id, name)) is some(asset)
+          and any it in asset.versions { it.uploader_id == key_id }
+      }
+    }
 
-    total += row.value().versions.count(it => it.uploader_id == key_id)
-    spec left = left.without(row.key())
+    count = row.value().versions.count(it => it.uploader_id == key_id)
+    total += count
+    if count > 0 { issue_ids.add(row.key().0) }
+    spec unread = unread.without(row.key())
   }
 
-  total
+  (total, state.issues.keys_in(:all).filter(id => issue_ids.has(id)))
 }
 
-fn issues_that_keep(state: State, key_id: Str) -> List<Text> {
-  claim lists_the_issues(result, state, key_id)
-
-  state.issues.keys_in(:all).filter(id => {
-    state.assets_of(id).any(((_, asset)) => asset.versions.any(it => it.uploader_id == key_id))
-  })
-}
-
+// Removes the key's versions from one issue's assets, and returns them.
 fn remove_from_assets(edit state: State, id: Str, issue: Issue, key_id: Str) -> List<Version> {
   claim identical(state, State { ..old state, assets: state.assets })
   claim every key: (Text, Text) {
@@ -122,6 +127,7 @@ fn remove_from_assets(edit state: State, id: Str, issue: Issue, key_id: Str) -> 
   keys = state.assets.keys_in(:under(id))
   var removed = List<Version>()
   for done, key in keys {
+    // The function's claims already hold of the assets before this one.
     invariant every other: (Text, Text) {
       if keys[..done].has(other) {
         is_what_is_left((old state).assets.row(other), state.assets.row(other), issue, key_id)
@@ -134,20 +140,18 @@ fn remove_from_assets(edit state: State, id: Str, issue: Issue, key_id: Str) -> 
     invariant removed.size + count_versions(state, key_id) == count_versions(old state, key_id)
 
     asset = state.assets.get(key) else panic("the key was just listed")
-    going = asset.versions.filter(version => is_removed(version, issue, key_id))
-    if going.is_empty() { continue }
+
+    // Saving an asset that loses nothing would only add to the memory that the change needs.
+    if not asset.versions.any(it => is_removed(it, issue, key_id)) { continue }
     proof splits_the_count(asset.versions, issue, key_id)
-    state.keep_versions(key, asset, asset.versions.filter(it => not is_removed(it, issue, key_id)))
-    removed.append(going)
+    removed.append(state.remove_versions(key, asset, it => is_removed(it, issue, key_id)))
   }
 
   removed
 }
 
-// What a sent issue links or attaches is kept forever, whoever uploaded it.
 fn is_removed(version: Version, issue: Issue, key_id: Str) -> Bool {
-  version.uploader_id == key_id
-    and not (issue.stage is :sent(manifest, _) and manifest.entry_for(version.id) is not none)
+  version.uploader_id == key_id and not issue.keeps_forever(version)
 }
 
 // The issue is as it was, but that it's a draft if it was approved and its assets have changed.

@@ -57,6 +57,11 @@ pub fn Issue.manifest(self) -> Manifest? {
   }
 }
 
+// A sent issue keeps what it links or attaches, through any cleanup or removal.
+pub fn Issue.keeps_forever(self, version: Version) -> Bool {
+  @stage is :sent(manifest, _) and manifest.entry_for(version.id) is not none
+}
+
 pub fn Issue.check_unsent(self) {
   if @stage is :sent(_, _) {
     fail error.conflict("the issue has been sent", code: "already_sent")
@@ -164,13 +169,37 @@ pub fn State.asset(self, issue_id: Str, name: Str) -> Asset {
   error.found(@assets.get((issue_id, name)))
 }
 
-// Leaves an asset with just these of its versions. If that's none, it goes, unless it's held.
-pub fn State.keep_versions(edit self, key: (Text, Text), asset: Asset, versions: [Version]) {
-  if versions.is_empty() and not asset.is_held() {
+// Removes the versions that `goes` picks from the asset at `key`, and returns them. If none are
+// left, the asset goes too, unless it's held.
+pub fn State.remove_versions(
+  edit self,
+  key: (Text, Text),
+  asset: Asset,
+  goes: pure fn(Version) -> Bool,
+) -> List<Version> {
+  claim every it in asset.versions {
+    if not goes(it) { @assets.row(key) is some(left) and left.versions.has(it) }
+  }
+
+  (going, staying) = split_by(asset.versions, goes)
+  if staying.is_empty() and not asset.is_held() {
     @assets.remove(key)
   } else {
-    @assets.put(key, Asset { ..asset, versions })
+    @assets.put(key, Asset { ..asset, versions: staying })
   }
+
+  going
+}
+
+fn split_by(versions: [Version], goes: pure fn(Version) -> Bool) -> (List<Version>, List<Version>) {
+  claim result == (versions.filter(it => goes(it)), versions.filter(it => not goes(it)))
+
+  var going = List<Version>(), staying = List<Version>()
+  for version in versions {
+    if goes(version) { going.push(version) } else { staying.push(version) }
+  }
+
+  (going, staying)
 }
 
 // In the order of their names.
