@@ -126,7 +126,7 @@ pub fn sample_issue() -> Sample {
   }
 }
 
-// Each of the helpers below builds on an earlier one, and returns its issue's path.
+// Returns the path of a draft with no assets. The fete and the week below are built on it.
 pub fn empty_draft() -> Text {
   new_issue(limit_bytes: 10_000, reserved_bytes: 500, title: "The fete")
 }
