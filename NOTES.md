@@ -39,7 +39,7 @@ None.
   `must_attach`. Then it's held: it stays until a writer deletes it, even if it's unmarked or
   emptied again, and holds up its issue while it has no scored version.
 - Assets' and files' names go into mail as they are. So they're 1 to 127 ASCII letters, digits, dots,
-  hyphens and underscores, and begin with a letter or a digit. Two attachments may have the same name.
+  hyphens and underscores, and begin with a letter or a digit. Two attachments may share a file name.
 - An empty file is refused. So is a form, multipart or message content type, with 415.
 - A version keeps its content type and charset, and no other parameter, such as a calendar's `method`.
   With no content type, it's application/octet-stream.
@@ -70,8 +70,8 @@ None.
   only then as the plan would be.
 - If a version is deleted while a writer is fetching an unsent issue's mail that attaches it, the
   fetch may get 503, or be cut off short of its Content-Length. It never mixes two plans.
-- A link gives 404 until its issue is sent. It only serves a `Range` that comes with its `ETag` as
-  `If-Range`, and otherwise gives the whole file.
+- A link gives 404 until its issue is sent, and nobody can withdraw it afterward. It only serves a
+  `Range` that comes with its `ETag` as `If-Range`, and otherwise gives the whole file.
 - A download of HTML or a script is labeled as plain text, so that it can't run as part of this site.
 
 ### Keys and removals
